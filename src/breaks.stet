@@ -1,0 +1,21 @@
+// A beam break, and the gates' clock.
+
+pub const ticks_per_second = 10_000
+pub const max_gates = 15
+
+// The gates stop counting here, so a break this long may have been longer.
+pub const max_duration = 4095
+
+// Gates are numbered from the start line.
+pub type Gate = Int where 0 <= it < max_gates
+
+// Ticks since power-on. A dump has room for fewer than 2^16 rollovers of its 24-bit clock.
+pub type Tick = Int where 0 <= it < 1 << 40
+
+pub type BreakTicks = Int where 1 <= it <= max_duration
+
+// Breaks at one gate never overlap, so no two in a dump are equal.
+pub data Break { gate: Gate, tick: Tick, duration: BreakTicks }
+
+// Returns the first tick at which the beam is clear again.
+pub fn Break.end(self) -> Int { @tick + @duration }
