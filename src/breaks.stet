@@ -1,4 +1,5 @@
 // A beam break, and the gates' clock.
+import csv
 
 pub const ticks_per_second = 10_000
 pub const max_gates = 15
@@ -16,6 +17,8 @@ pub type BreakTicks = Int where 1 <= it <= max_duration
 
 // Breaks at one gate never overlap, so no two in a dump are equal.
 pub data Break { gate: Gate, tick: Tick, duration: BreakTicks }
+
+pub Break is csv.Csv
 
 // Returns the first tick at which the beam is clear again.
 pub fn Break.end(self) -> Int { @tick + @duration }
