@@ -1,0 +1,25 @@
+// Tells a swinging hand from a body.
+import ./breaks { Break, max_duration }
+import ./timeline { Timeline }
+
+// 12 ms, which is a slim chest of 15 cm at 12.5 m/s.
+const shortest_body = 120
+
+// 60 ms, which is a hand of 8 cm at a walk.
+const longest_hand = 600
+
+// An arm reaches about twice as far as a body is deep, so at any speed, the gap between their
+// breaks is at most twice the body's break.
+const reach = 2
+
+// A slow hand at the start breaks the beam for as long as a fast body does at the finish, so length
+// alone can't decide. A break is also a hand if a much longer one is within arm's reach of it.
+pub fn is_hand(brief: Break, timeline: Timeline) -> Bool {
+  if brief.duration < shortest_body { return true }
+  if brief.duration > longest_hand { return false }
+  margin = (reach + 1) * max_duration
+  timeline.between(brief.gate, brief.tick - margin, brief.tick + margin).any(body => {
+    gap = max(body.tick - brief.end(), brief.tick - body.end())
+    body.duration >= 2 * brief.duration and gap <= reach * body.duration
+  })
+}
