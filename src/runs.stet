@@ -1,0 +1,78 @@
+// One sprint, and its section times.
+import ./breaks { Break }
+import ./track { Track }
+
+pub type Run { pub readonly breaks: List<Break> }
+  // Every run passes its gates in order.
+  claim @breaks.size >= 2 and in_order(@breaks)
+
+pub spec fn in_order(given: [Break]) -> Bool {
+  every i in 1..given.size {
+    given[i - 1].gate < given[i].gate and given[i - 1].tick < given[i].tick
+  }
+}
+
+pub fn Run.new(given: [Break]) -> Run {
+  proved require given.size >= 2 and in_order(given)
+
+  Run { breaks: given }
+}
+
+pub fn Run.first(self) -> Break { @breaks[0] }
+pub fn Run.last(self) -> Break { @breaks[@breaks.size - 1] }
+
+// Returns the ticks from the first gate that saw the run to the last.
+pub fn Run.total(self) -> Int {
+  claim result > 0
+
+  @last().tick - @first().tick
+}
+
+// Returns when the run left the start line. That's an estimate if the first gate missed it, so it's
+// only for putting runs in order and naming them.
+pub fn Run.departure(self, track: Track) -> Int {
+  (first, second) = (@breaks[0], @breaks[1])
+  unseen = track.centimetres(0, first.gate)
+  first.tick - (second.tick - first.tick) * unseen / track.centimetres(first.gate, second.gate)
+}
+
+// What one gate saw of a run. A section that follows a missed gate starts at the last one passed.
+pub type Split = missed | first(Break) | section(from: Break, to: Break, ticks: Int)
+
+spec fn Split.seen(self) -> Break? {
+  match self {
+    :missed => none
+    :first(seen) | :section(_, seen, _) => seen
+  }
+}
+
+spec fn Split.ticks(self) -> Int {
+  if self is :section(_, _, ticks) { ticks } else { 0 }
+}
+
+// Returns a split for each of the track's gates.
+pub fn Run.splits(self, gate_count: Size) -> List<Split> {
+  require @last().gate < gate_count
+  claim result.size == gate_count
+
+  // Section times add up exactly to the total, and none is zero or negative.
+  claim result.sum(split => split.ticks()) == @total()
+  claim every split in result {
+    if split is :section(from, to, ticks) { ticks == to.tick - from.tick and ticks > 0 }
+  }
+
+  // A gate shows the run's own break there, and a missed gate is left blank.
+  claim every passed in @breaks { result[passed.gate].seen() == passed }
+  claim every gate, split in result {
+    if split.seen() is some(seen) { seen.gate == gate and @breaks.has(seen) }
+  }
+
+  var splits = List.filled(gate_count, Split.missed)
+  splits[@first().gate] = :first(@first())
+  for i in 1..@breaks.size {
+    (from, to) = (@breaks[i - 1], @breaks[i])
+    splits[to.gate] = :section(from, to, to.tick - from.tick)
+  }
+
+  splits
+}
