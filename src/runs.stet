@@ -58,7 +58,9 @@ pub fn Run.splits(self, gate_count: Size) -> List<Split> {
   // Section times add up exactly to the total, and none is zero or negative.
   claim result.sum(split => split.ticks()) == @total()
   claim every split in result {
-    if split is :section(from, to, ticks) { ticks == to.tick - from.tick and ticks > 0 }
+    if split is :section(from, to, ticks) {
+      @breaks.has(from) and ticks == to.tick - from.tick and ticks > 0
+    }
   }
 
   // A gate shows the run's own break there, and a missed gate is left blank.
@@ -70,6 +72,10 @@ pub fn Run.splits(self, gate_count: Size) -> List<Split> {
   var splits = List.filled(gate_count, Split.missed)
   splits[@first().gate] = :first(@first())
   for i in 1..@breaks.size {
+    invariant splits.sum(split => split.ticks()) == @breaks[i - 1].tick - @first().tick
+    invariant every gate in @breaks[i - 1].gate + 1..gate_count { splits[gate] is :missed }
+    invariant every j in 0..i { splits[@breaks[j].gate].seen() == @breaks[j] }
+
     (from, to) = (@breaks[i - 1], @breaks[i])
     splits[to.gate] = :section(from, to, to.tick - from.tick)
   }
