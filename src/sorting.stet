@@ -1,0 +1,93 @@
+// Sorts a session's breaks into runs and discards.
+import ./breaks { Break }
+import ./hands
+import ./motion { Motion }
+import ./runs { Run }
+import ./timeline { Timeline }
+import ./track { Speeds, Track }
+import ./trails { Trails }
+
+pub table Reason | description: Str {
+  hand           | "hand"
+  walking_back   | "walking back"
+  stray          | "fits no run"
+}
+
+pub data Discard { event: Break, reason: Reason }
+
+// The runs are in the order that they left the start, and the discards in order of time.
+pub data Sorting { runs: List<Run>, walks: List<List<Break>>, discards: List<Discard> }
+
+// The breaks have to be in order of time, and at the track's gates.
+pub fn sort(given: [Break], track: Track, speeds: Speeds) -> Sorting {
+  // No beam break belongs to two runs.
+  claim every event: Break { result.runs.count(run => run.breaks.has(event)) <= 1 }
+
+  // No run has a break that the gates didn't record.
+  claim every run in result.runs {
+    every event in run.breaks { given.has(event) }
+  }
+
+  // Every break is in a run or is discarded, and never both.
+  claim every event in given {
+    result.runs.any(run => run.breaks.has(event))
+      != result.discards.any(discard => discard.event == event)
+  }
+
+  timeline = Timeline(given)
+  hand_breaks = Set.of(given.filter(event => hands.is_hand(event, timeline)))
+  bodies = given.filter(event => not hand_breaks.has(event))
+
+  // Walkers go first, so that one who crosses the start line isn't taken for a run's start.
+  walks = Trails.find(bodies, Motion.walk_back(track))
+  others = bodies.filter(event => not walks.taken.has(event))
+  sprints = Trails.find(others, Motion.sprint(track, speeds))
+
+  discards = discard_rest(given, sprints.taken, hand_breaks, walks.taken)
+  Sorting { runs: in_running_order(sprints, track), walks: walks.all, discards }
+}
+
+fn in_running_order(sprints: Trails, track: Track) -> List<Run> {
+  proved require sprints.gait is :sprint
+  claim every event: Break {
+    result.count(run => run.breaks.has(event)) == if sprints.taken.has(event) { 1 } else { 0 }
+  }
+
+  claim every run in result {
+    every event in run.breaks { sprints.taken.has(event) }
+  }
+
+  var found = List<Run>()
+  for done, trail in sprints.all {
+    invariant every event: Break {
+      found.count(run => run.breaks.has(event))
+        == sprints.all[..done].count(other => other.has(event))
+    }
+
+    found.push(Run(trail))
+  }
+
+  found.sort_by(run => run.departure(track))
+  found
+}
+
+fn discard_rest(
+  given: [Break],
+  in_runs: Set<Break>,
+  hand_breaks: Set<Break>,
+  in_walks: Set<Break>,
+) -> List<Discard> {
+  claim every event in given {
+    result.any(discard => discard.event == event) != in_runs.has(event)
+  }
+
+  given.filter(event => not in_runs.has(event)).map(event => {
+    Discard { event, reason: reason_for(hand_breaks.has(event), in_walks.has(event)) }
+  })
+}
+
+table reason_for(is_hand: Bool, is_in_walk: Bool) -> Reason {
+  true  | _     => :hand
+  false | true  => :walking_back
+  false | false => :stray
+}
