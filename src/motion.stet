@@ -5,7 +5,7 @@ import ./track { Speeds, Track }
 
 // A section's speed, divided by that of the section before, has to be between the two ratios.
 pub table Gait | direction: Int | lowest_ratio: F64 | highest_ratio: F64 {
-  sprint       | 1              | 0.6               | 2.0
+  sprint       | 1              | 0.6               | 3.0
   walk_back    | -1             | 0.75              | 1.33
 }
 
@@ -59,6 +59,13 @@ pub fn Motion.can_follow(self, trail: [Break], next: Break) -> Bool {
   previous = trail.get(trail.size - 2) else return true
   ratio = @track.speed(last, next) / @track.speed(previous, last)
   @gait.lowest_ratio <= ratio <= @gait.highest_ratio
+}
+
+// Returns whether the trail would still be plausible with `other` as its break at that gate.
+pub fn Motion.could_use(self, trail: [Break], other: Break) -> Bool {
+  var changed = trail.filter(event => event.gate != other.gate)
+  changed.insert(changed.partition_point(event => event.tick < other.tick), other)
+  every i in 1..changed.size { @can_follow(changed[..i], changed[i]) }
 }
 
 // Returns the breaks at `gate` that are a plausible time from `known`: after it if the gate is

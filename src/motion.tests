@@ -1,4 +1,4 @@
-import ./samples { hit, thirty_metres }
+import ./samples { hit, thirty_metres, track_of }
 import ./track { sprint_speeds }
 
 fn sprinting() -> Motion { Motion.sprint(thirty_metres(), sprint_speeds) }
@@ -14,9 +14,14 @@ test "a sprinter's speed can't jump or collapse" {
   fast = [hit(0, 0, 30), hit(1, 1000, 30)]
   expect sprinting().can_follow(fast, hit(2, 2600, 30))
   expect not sprinting().can_follow(fast, hit(2, 2700, 30))
-  slow = [hit(0, 0, 90), hit(1, 2400, 40)]
-  expect sprinting().can_follow(slow, hit(2, 3650, 30))
-  expect not sprinting().can_follow(slow, hit(2, 3550, 30))
+  slow = [hit(0, 0, 90), hit(1, 3000, 40)]
+  expect sprinting().can_follow(slow, hit(2, 4050, 30))
+  expect not sprinting().can_follow(slow, hit(2, 3950, 30))
+}
+
+test "a sprinter can more than double their speed after a short first section" {
+  accelerating = Motion.sprint(track_of("0,5,60"), sprint_speeds)
+  expect accelerating.can_follow([hit(0, 0, 120), hit(1, 1400, 45)], hit(2, 7400, 26))
 }
 
 test "a walker's long break can't stand in for a sprinter's" {
