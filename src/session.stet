@@ -1,0 +1,73 @@
+// A whole training session: each run with its athlete, and any reason to doubt it.
+import ./breaks { Break, max_duration }
+import ./naming { Pairing }
+import ./rivals
+import ./runs { Run }
+import ./sorting { Discard }
+import ./start_list { Starter }
+import ./track { Speeds, Track }
+
+pub table Doubt | description: Str {
+  missed_start  | "the start gate missed it"
+  missed_finish | "the finish gate missed it"
+  missed_gates  | "more than one gate missed it"
+  stood_in_beam | "someone stood in its first beam"
+  odd_start     | "its first section is too quick for so slow a start"
+  contested     | "its breaks could be matched another way"
+  unsure_name   | "the start list doesn't match the runs here"
+}
+
+pub data Attempt { run: Run, athlete: Text?, doubts: List<Doubt> }
+
+// `absent` has the starters for whom no run was found.
+pub data Session { attempts: List<Attempt>, absent: List<Starter>, discards: List<Discard> }
+
+// The breaks have to be in order of time, and at the track's gates.
+pub fn Session.new(given: [Break], starters: [Starter], track: Track, speeds: Speeds) -> Session {
+  sorted = sorting.sort(given, track, speeds)
+  is_contested = rivals.contested(sorted, track, speeds)
+  var pairings = List.filled<Pairing?>(sorted.runs.size, none)
+  var unpaired = starters.map(starter => some(starter))
+  for pairing in naming.pair(starters, sorted.runs.map(run => run.departure(track))) {
+    pairings[pairing.run] = pairing
+    unpaired[pairing.starter] = none
+  }
+
+  attempts = List.filled_by(sorted.runs.size, index => {
+    (run, pairing) = (sorted.runs[index], pairings[index])
+    athlete = pairing.map(found => starters[found.starter].athlete)
+    is_name_sure = pairing?.is_sure == true
+    Attempt { run, athlete, doubts: doubts_about(run, track, is_contested[index], is_name_sure) }
+  })
+
+  Session { attempts, absent: unpaired.filter_map(starter => starter), discards: sorted.discards }
+}
+
+fn doubts_about(run: Run, track: Track, is_contested: Bool, is_name_sure: Bool) -> List<Doubt> {
+  // A run that's beyond doubt was timed over the whole track, and is surely its athlete's own.
+  claim if result.is_empty() {
+    run.first().gate == 0
+      and run.last().gate == track.finish()
+      and is_name_sure
+      and not is_contested
+  }
+
+  var doubts = List<Doubt>()
+  if run.first().gate != 0 { doubts.push(:missed_start) }
+  if run.last().gate != track.finish() { doubts.push(:missed_finish) }
+  if track.positions.size - run.breaks.size > 1 { doubts.push(:missed_gates) }
+  if run.first().duration == max_duration { doubts.push(:stood_in_beam) }
+  if has_odd_start(run, track) { doubts.push(:odd_start) }
+  if is_contested { doubts.push(:contested) }
+  if not is_name_sure { doubts.push(:unsure_name) }
+  doubts
+}
+
+// Someone who is slow through the first beam is still gaining speed for 30 m, so their second
+// section is clearly the faster. If it isn't, the first break was probably a bystander's.
+fn has_odd_start(run: Run, track: Track) -> Bool {
+  [first, second, third, ..] = run.breaks else return false
+  first.duration > 2 * second.duration
+    and track.centimetres(first.gate, second.gate) <= 3000
+    and track.speed(first, second) > 0.95 * track.speed(second, third)
+}

@@ -1,0 +1,37 @@
+import ./samples { hit, in_time_order, sprint, thirty_metres, without_gate }
+import ./track { sprint_speeds }
+
+fn session_of(given: [Break], names: [Str]) -> Session {
+  starters = names.map(athlete => Starter { athlete, start: none })
+  Session(in_time_order(given), starters, thirty_metres(), sprint_speeds)
+}
+
+fn doubts_of(given: [Break]) -> List<Doubt> {
+  [attempt] = session_of(given, ["Keisha"]).attempts else panic("there should be one run")
+  attempt.doubts
+}
+
+test "one missed gate in the middle is no reason for doubt, but other misses are" {
+  expect doubts_of(sprint(0)) == []
+  expect doubts_of(without_gate(sprint(0), each(1, 2))) == []
+  expect doubts_of(sprint(0)[1..]) == [:missed_start]
+  expect doubts_of(sprint(0)[..3]) == [:missed_finish]
+  expect doubts_of([sprint(0)[0], sprint(0)[3]]) == [:missed_gates]
+}
+
+test "a start that may be someone else's is doubted, and a flying one isn't" {
+  rest = without_gate(sprint(0), 0)
+  expect doubts_of(rest + [Break { gate: 0, tick: 0, duration: 4095 }]) == [:stood_in_beam]
+  expect doubts_of(rest + [hit(0, 700, 200)]) == [:odd_start]
+  expect doubts_of(rest + [hit(0, 700, 32)]) == []
+  expect doubts_of(sprint(0) + [hit(0, 400, 100)]) == [:contested]
+}
+
+test "a starter with no run, and a run with no starter, are both kept" {
+  short = session_of(sprint(0), ["Keisha", "Dane"])
+  expect short.absent.map(starter => starter.athlete) == ["Dane"]
+  expect short.attempts
+    == [Attempt { run: Run(sprint(0)), athlete: "Keisha", doubts: [:unsure_name] }]
+  expect session_of(sprint(0), []).attempts
+    == [Attempt { run: Run(sprint(0)), athlete: none, doubts: [:unsure_name] }]
+}
