@@ -12,14 +12,18 @@ const longest_hand = 600
 // breaks is at most twice the body's break.
 const reach = 2
 
+pub fn could_be_body(event: Break) -> Bool { event.duration >= shortest_body }
+
+pub fn is_much_briefer(hand: Break, body: Break) -> Bool { 2 * hand.duration <= body.duration }
+
 // A slow hand at the start breaks the beam for as long as a fast body does at the finish, so length
 // alone can't decide. A break is also a hand if a much longer one is within arm's reach of it.
 pub fn is_hand(brief: Break, timeline: Timeline) -> Bool {
-  if brief.duration < shortest_body { return true }
+  if not could_be_body(brief) { return true }
   if brief.duration > longest_hand { return false }
   margin = (reach + 1) * max_duration
   timeline.between(brief.gate, brief.tick - margin, brief.tick + margin).any(body => {
     gap = max(body.tick - brief.end(), brief.tick - body.end())
-    body.duration >= 2 * brief.duration and gap <= reach * body.duration
+    is_much_briefer(brief, body) and gap <= reach * body.duration
   })
 }

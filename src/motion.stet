@@ -12,11 +12,13 @@ pub table Gait | direction: Int | lowest_ratio: F64 | highest_ratio: F64 {
 // From a stroll to an easy jog.
 const walk_speeds = Speeds { slowest: 0.5, fastest: 3 }
 
-// 80 ms. Past the start, even a slow sprinter is through the beam sooner.
+// 80 ms. Past the start, all but the slowest sprinters are through the beam sooner.
 const shortest_walker = 800
 
-// In metres, with a lean and an arm.
-const deepest_body = 0.7
+// How deep a body can be at the beam's height, in metres.
+const slim_depth = 0.15
+const upright_depth = 0.35
+const leaning_depth = 0.7
 
 pub data Motion { track: Track, gait: Gait, speeds: Speeds }
 
@@ -33,21 +35,35 @@ pub fn Gait.is_onward(self, from: Break, to: Break) -> Bool {
   from.tick < to.tick and (to.gate - from.gate).sign() == @direction
 }
 
+pub fn is_walkers_length(event: Break) -> Bool { event.duration >= shortest_walker }
+
+// Returns how deep something was, in metres, if it made this break at this speed.
+fn depth(event: Break, speed: F64) -> F64 { speed * F64(event.duration) / F64(ticks_per_second) }
+
 // Successive sprinters also break gates in falling order, but only a walker's breaks are long and
 // alike.
-fn are_one_walkers(first: Break, second: Break) -> Bool {
-  shorter = min(first.duration, second.duration)
-  shorter >= shortest_walker and 2 * max(first.duration, second.duration) <= 3 * shorter
+fn looks_like_walker(from: Break, to: Break, speed: F64) -> Bool {
+  (shorter, longer) = if from.duration < to.duration { (from, to) } else { (to, from) }
+  is_walkers_length(shorter)
+    and 2 * longer.duration <= 3 * shorter.duration
+    and depth(shorter, speed) >= slim_depth
+    and depth(longer, speed) <= leaning_depth
+}
+
+// Only the arriving body is measured, since a sprinter is slow through the first beam. A lean
+// doesn't excuse a break that's as long as a walker's, or any walker could end a slow run.
+fn looks_like_sprinter(to: Break, speed: F64) -> Bool {
+  depth(to, speed) <= if is_walkers_length(to) { upright_depth } else { leaning_depth }
 }
 
 fn Motion.allows_section(self, from: Break, to: Break) -> Bool {
   if not @gait.is_onward(from, to) { return false }
-  if @gait is :walk_back and not are_one_walkers(from, to) { return false }
   (fewest, most) = @track.travel_ticks(from.gate, to.gate, @speeds)
-
-  // Only the arriving body is measured, since a sprinter is slow through the first beam.
-  depth = @track.speed(from, to) * F64(to.duration) / F64(ticks_per_second)
-  fewest <= to.tick - from.tick <= most and depth <= deepest_body
+  if not (fewest <= to.tick - from.tick <= most) { return false }
+  match @gait {
+    :sprint => looks_like_sprinter(to, @track.speed(from, to))
+    :walk_back => looks_like_walker(from, to, @track.speed(from, to))
+  }
 }
 
 // Returns whether whoever made the breaks in `trail` could have made `next` after them.

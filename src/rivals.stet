@@ -1,13 +1,14 @@
 // Finds the runs that could have been matched another way.
 import ./breaks { Break }
+import ./hands
 import ./motion { Motion }
 import ./runs { Run }
 import ./sorting { Sorting }
 import ./timeline { Timeline }
 import ./track { Speeds, Track }
 
-// Each holds a position in one of a Sorting's lists.
-type Owner = run(Size) | walk(Size)
+// A number is a position in one of a Sorting's lists. A stray break has no owner.
+type Owner = run(Size) | walk(Size) | hand
 
 fn owners_in(sorted: Sorting) -> Map<Break, Owner> {
   var owners = Map<Break, Owner>()
@@ -19,46 +20,86 @@ fn owners_in(sorted: Sorting) -> Map<Break, Owner> {
     for event in walk { owners[event] = :walk(index) }
   }
 
+  for discard in sorted.discards {
+    if discard.reason is :hand { owners[discard.event] = :hand }
+  }
+
   owners
 }
 
+// This includes the longer hands, since a sprinter who passes beside a walker is taken for one.
 fn bodies_in(sorted: Sorting) -> Timeline {
-  discarded = sorted.discards.filter(discard => discard.reason is not :hand)
+  discarded = sorted.discards.filter(discard => hands.could_be_body(discard.event))
   bodies = sorted.runs.flat_map(run => run.breaks) + discarded.map(discard => discard.event)
   Timeline(bodies.sorted_by(event => event.tick))
 }
 
-// Returns the other breaks that could replace one of the run's own, or fill one of its blanks.
+// Returns the other breaks that the run could have begun with, or gone on to. What the run did
+// next isn't held against one of those, since two runs can swap endings where one overtakes.
 fn rivals_of(run: Run, bodies: Timeline, sprinting: Motion) -> List<Break> {
   var rivals = List<Break>()
   for gate in 0..sprinting.track.positions.size {
-    neighbour = run.breaks.last_where(event => event.gate < gate)
-      else run.breaks.first_where(event => event.gate > gate)
-      else panic("a run passes two gates")
-    for other in sprinting.within_reach(bodies, neighbour, gate) {
-      if not run.breaks.has(other) and sprinting.could_use(run.breaks, other) { rivals.push(other) }
+    so_far = run.breaks.filter(event => event.gate < gate)
+    fitting = if so_far.last() is some(last) {
+      sprinting.within_reach(bodies, last, gate)
+        .filter(other => sprinting.can_follow(so_far, other))
+    } else {
+      next = run.breaks.first_where(event => event.gate > gate) else panic("a run passes two gates")
+      sprinting.within_reach(bodies, next, gate)
+        .filter(other => sprinting.could_use(run.breaks, other))
     }
+
+    rivals.append(fitting.filter(other => not run.breaks.has(other)))
   }
 
   rivals
 }
 
-// Says of each run whether it has a rival, or holds a break that's another run's rival. A walker's
-// break only counts if the walker could have made the run's break in exchange.
+// Returns whether a run's break would also fit one of the walks, or make a new one with a stray
+// break at the next gate.
+fn fits_a_walk(
+  own: Break,
+  walks: [List<Break>],
+  owners: Map<Break, Owner>,
+  bodies: Timeline,
+  walking: Motion,
+) -> Bool {
+  any gate in 0..walking.track.positions.size {
+    walking.within_reach(bodies, own, gate).any(other => match owners.get(other) {
+      some(:walk(walk)) => walking.could_use(walks[walk], own)
+      some(:run(_) | :hand) => false
+      none => (gate - own.gate).abs() == 1 and walking.could_use([other], own)
+    })
+  }
+}
+
+// Says of each run whether it has a rival, or holds a break that could be another runner's or a
+// walker's.
 pub fn contested(sorted: Sorting, track: Track, speeds: Speeds) -> List<Bool> {
   (sprinting, walking) = (Motion.sprint(track, speeds), Motion.walk_back(track))
   (owners, bodies) = (owners_in(sorted), bodies_in(sorted))
-  var is_contested = List.filled(sorted.runs.size, false)
+  var is_contested = sorted.runs.map(run => {
+    run.breaks.any(own => {
+      motion.is_walkers_length(own) and fits_a_walk(own, sorted.walks, owners, bodies, walking)
+    })
+  })
+
   for index, run in sorted.runs {
     for rival in rivals_of(run, bodies, sprinting) {
-      owner = owners.get(rival)
-      if owner is some(:walk(walk)) {
-        own = run.breaks.first_where(event => event.gate == rival.gate) else continue
-        if not walking.could_use(sorted.walks[walk], own) { continue }
-      }
+      match owners.get(rival) {
+        none => is_contested[index] = true
+        some(:run(other)) => {
+          is_contested[index] = true
+          is_contested[other] = true
+        }
+        some(:hand) => {
+          own = run.breaks.first_where(event => event.gate == rival.gate) else continue
+          if not hands.is_much_briefer(rival, own) { is_contested[index] = true }
+        }
 
-      is_contested[index] = true
-      if owner is some(:run(other)) { is_contested[other] = true }
+        // The walker would need the run's break in exchange, which was tried above.
+        some(:walk(_)) => {}
+      }
     }
   }
 

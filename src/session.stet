@@ -1,5 +1,6 @@
 // A whole training session: each run with its athlete, and any reason to doubt it.
-import ./breaks { Break, max_duration }
+import ./breaks { Break, max_duration, ticks_per_second }
+import ./motion
 import ./naming { Pairing }
 import ./rivals
 import ./runs { Run }
@@ -12,7 +13,8 @@ pub table Doubt | description: Str {
   missed_finish | "the finish gate missed it"
   missed_gates  | "more than one gate missed it"
   stood_in_beam | "someone stood in its first beam"
-  odd_start     | "its first section is too quick for so slow a start"
+  odd_start     | "its start doesn't fit the rest"
+  slow_finish   | "its last break could be a walker's"
   contested     | "its breaks could be matched another way"
   unsure_name   | "the start list doesn't match the runs here"
 }
@@ -58,16 +60,23 @@ fn doubts_about(run: Run, track: Track, is_contested: Bool, is_name_sure: Bool) 
   if track.positions.size - run.breaks.size > 1 { doubts.push(:missed_gates) }
   if run.first().duration == max_duration { doubts.push(:stood_in_beam) }
   if has_odd_start(run, track) { doubts.push(:odd_start) }
+  if motion.is_walkers_length(run.last()) { doubts.push(:slow_finish) }
   if is_contested { doubts.push(:contested) }
   if not is_name_sure { doubts.push(:unsure_name) }
   doubts
 }
 
-// Someone who is slow through the first beam is still gaining speed for 30 m, so their second
-// section is clearly the faster. If it isn't, the first break was probably a bystander's.
+// Returns whether the first break is more likely a bystander's than the sprinter's own.
 fn has_odd_start(run: Run, track: Track) -> Bool {
   [first, second, third, ..] = run.breaks else return false
-  first.duration > 2 * second.duration
+  speed_ratio = track.speed(first, second) / track.speed(second, third)
+
+  // Getting up to speed costs a sprinter about a second, and never two.
+  seconds_lost = (1.0 - speed_ratio) * F64(second.tick - first.tick) / F64(ticks_per_second)
+
+  // Someone who is slow through the first beam can't hide that within 30 m.
+  is_too_quick = first.duration > 2 * second.duration
     and track.centimetres(first.gate, second.gate) <= 3000
-    and track.speed(first, second) > 0.95 * track.speed(second, third)
+    and speed_ratio > 0.95
+  seconds_lost > 2.0 or is_too_quick
 }

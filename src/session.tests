@@ -23,8 +23,14 @@ test "a start that may be someone else's is doubted, and a flying one isn't" {
   rest = without_gate(sprint(0), 0)
   expect doubts_of(rest + [Break { gate: 0, tick: 0, duration: 4095 }]) == [:stood_in_beam]
   expect doubts_of(rest + [hit(0, 700, 200)]) == [:odd_start]
+  expect doubts_of(without_gate(sprint(1400), 0) + [hit(0, 0, 90)]) == [:odd_start]
   expect doubts_of(rest + [hit(0, 700, 32)]) == []
   expect doubts_of(sprint(0) + [hit(0, 400, 100)]) == [:contested]
+}
+
+test "a run that ends with a break as long as a walker's is doubted" {
+  jog = List.filled_by(4, gate => hit(gate, 3000 * gate, 85))
+  expect doubts_of(jog) == [:slow_finish]
 }
 
 test "a starter with no run, and a run with no starter, are both kept" {

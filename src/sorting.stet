@@ -39,12 +39,26 @@ pub fn sort(given: [Break], track: Track, speeds: Speeds) -> Sorting {
   bodies = given.filter(event => not hand_breaks.has(event))
 
   // Walkers go first, so that one who crosses the start line isn't taken for a run's start.
-  walks = Trails.find(bodies, Motion.walk_back(track))
+  sprinting = Motion.sprint(track, speeds)
+  walks = Trails.find(open_to_walkers(bodies, sprinting), Motion.walk_back(track))
   others = bodies.filter(event => not walks.taken.has(event))
-  sprints = Trails.find(others, Motion.sprint(track, speeds))
+  sprints = Trails.find(others, sprinting)
 
   discards = discard_rest(given, sprints.taken, hand_breaks, walks.taken)
   Sorting { runs: in_running_order(sprints, track), walks: walks.all, discards }
+}
+
+// With only two gates, a run that lost its start to a walk would vanish, and shift every later
+// name. So there a walk can't have a break that's the only possible start for some finish.
+fn open_to_walkers(bodies: [Break], sprinting: Motion) -> List<Break> {
+  if sprinting.track.positions.size > 2 { return bodies }
+  timeline = Timeline(bodies)
+  var needed = Set<Break>()
+  for finish in bodies.filter(event => event.gate == 1 and not motion.is_walkers_length(event)) {
+    if sprinting.within_reach(timeline, finish, 0) is [start] { needed.add(start) }
+  }
+
+  bodies.filter(event => not needed.has(event))
 }
 
 fn in_running_order(sprints: Trails, track: Track) -> List<Run> {

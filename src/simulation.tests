@@ -1,0 +1,120 @@
+// Makes up sessions from the way that bodies move, and compares what's found with what happened.
+import random { Rng }
+import ./breaks { Break }
+import ./samples { in_time_order, track_of }
+import ./session { Session }
+import ./start_list { Starter }
+import ./track { Track, sprint_speeds }
+
+type World { track: Track, rng: Rng, all: List<Break> = [], runs: List<List<Break>> = [] }
+
+fn World.between(edit self, low: F64, high: F64) -> F64 { low + (high - low) * @rng.float() }
+
+fn World.metres(self, gate: Int) -> F64 { F64(@track.positions[gate].units) / 100.0 }
+
+fn ticks(seconds: F64) -> Int {
+  (seconds * 10_000.0).round().to_int() else panic("it's finite")
+}
+
+// Something `depth` metres deep passes a gate.
+fn World.pass(edit self, gate: Int, at: F64, depth: F64, speed: F64) -> Break {
+  event = Break { gate, tick: ticks(at), duration: ticks(depth / speed) }
+  @all.push(event)
+  event
+}
+
+// The athlete sets off half a metre behind the line, and closes on their top speed exponentially.
+fn World.add_sprint(edit self, start: F64) {
+  top_speed = @between(6.0, 11.0)
+  depth = @between(0.2, 0.32)
+  var now = start, position = -0.5, speed = 0.0, run = List<Break>()
+  for gate in 0..@track.positions.size {
+    while position < @metres(gate) {
+      speed += (top_speed - speed) * 0.002
+      position += speed * 0.002
+      now += 0.002
+    }
+
+    // Each run is seen at least twice, or nothing could find it.
+    if gate - run.size < @track.positions.size - 2 and @rng.chance(0.04) { continue }
+    run.push(@pass(gate, now, depth, speed))
+    if @rng.chance(0.5) { _ = @pass(gate, now - 0.3 / speed, 0.07, speed) }
+    if @rng.chance(0.3) { _ = @pass(gate, now + (depth + 0.2) / speed, 0.07, speed) }
+  }
+
+  @runs.push(run)
+}
+
+// Half of the walkers step aside before the start line.
+fn World.add_walk_back(edit self, start: F64) {
+  speed = @between(0.9, 2.2)
+  depth = @between(0.2, 0.32)
+  last_gate = @rng.below(2)
+  for gate in last_gate..@track.positions.size {
+    walked = @metres(@track.finish()) - @metres(gate)
+    _ = @pass(gate, start + walked / speed, depth, speed)
+  }
+}
+
+// Twelve athletes leave about `interval` seconds apart, and some walk back while others run.
+fn simulated(positions: Str, interval: F64, seed: Int) -> (World, Session) {
+  var world = World { track: track_of(positions), rng: random.new(seed) }
+  for turn in 0..12 {
+    start = F64(turn) * interval + world.between(0.0, interval / 5.0)
+    world.add_sprint(start)
+    rest = world.between(20.0, 40.0)
+    if world.rng.chance(0.5) { world.add_walk_back(start + rest) }
+  }
+
+  starters = List.filled_by(12, turn => Starter { athlete: "{turn}", start: none })
+  found = Session(in_time_order(world.all), starters, world.track, sprint_speeds)
+  (world, found)
+}
+
+// Checks that each run that's beyond doubt has only its own athlete's breaks, and counts those
+// runs.
+fn count_trusted(world: World, found: Session) -> Int {
+  trusted = found.attempts.filter(attempt => attempt.doubts.is_empty())
+  for attempt in trusted {
+    truth = world.runs[attempt.athlete?.to_int() else panic("a trusted run has a name")]
+    expect attempt.run.breaks.all(event => truth.has(event))
+  }
+
+  trusted.size
+}
+
+// Returns how many runs are beyond doubt, for every 100 that both the start and the finish saw.
+fn percent_trusted(positions: Str, interval: F64) -> Int {
+  var trusted = 0, timed = 0
+  for seed in 0..100 {
+    (world, found) = simulated(positions, interval, seed)
+    timed += world.runs.count(run => run[0].gate == 0 and run.last()?.gate == world.track.finish())
+    trusted += count_trusted(world, found)
+  }
+
+  100 * trusted / timed
+}
+
+test "with room between athletes, most runs are trusted, and all of those are right" {
+  expect percent_trusted(each("0,10,20,30", "0,5,10,20,40"), 10.0) >= 90
+  expect percent_trusted(each("0,10,20,30", "0,10,30,60,80,100"), 30.0) >= 95
+  expect percent_trusted("0,30,60", 30.0) >= 85
+  expect percent_trusted("0,40", 30.0) >= 65
+}
+
+test "on a crowded track, no trusted run is wrong" {
+  positions = each("0,10,20,30", "0,5,10,20,40", "0,30,60", "0,10,30,60,80,100", "0,40")
+  expect percent_trusted(positions, each(1.5, 4.0)) < 100
+}
+
+test "sessions that once gave a wrong time with no doubt" {
+  (positions, interval, seed) = each(
+    ("0,40", 4.0, 41),                 // A walker's break ended a run.
+    ("0,40", 4.0, 581),                // So did a jogger's.
+    ("0,30,60", 10.0, 298),            // A walker's break filled a missed start.
+    ("0,10,30,60,80,100", 4.0, 838),   // Two runs swapped endings.
+    ("0,10,30,60,80,100", 4.0, 3065),  // The true finish was taken for a walker's hand.
+  )
+  (world, found) = simulated(positions, interval, seed)
+  expect count_trusted(world, found) < 12
+}
