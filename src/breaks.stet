@@ -22,3 +22,10 @@ pub Break is csv.Csv
 
 // Returns the first tick at which the beam is clear again.
 pub fn Break.end(self) -> Int { @tick + @duration }
+
+// One tick is one unit in the last place, so printed times are exact, and add up as ticks do.
+pub type Seconds = Decimal(4)
+
+pub fn seconds(ticks: Int) -> Seconds { Seconds.units(ticks) }
+
+expect seconds(ticks_per_second) == 1

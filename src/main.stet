@@ -5,17 +5,30 @@ import io
 import system
 import ./breaks { Break }
 import ./dump
+import ./report
+import ./session { Session }
+import ./start_list { Starter }
+import ./track { MetresPerSecond, Speeds, Track, sprint_speeds }
 
 // Reads the memory dumps of sprint timing gates.
 type Command =
+  | runs(dump: cli.File, Runs)    // print each athlete's section times, and what was discarded
   | events(dump: cli.File)        // print a dump's raw beam breaks as CSV
   | pack(events: cli.File, Pack)  // make a dump from such a CSV, with the old writer
+
+data Runs {
+  gates: Track,  // each gate's distance in metres, such as 0,10,20,30
+  start_list: cli.File,  // a CSV of the athletes, in running order
+  min_speed: MetresPerSecond = sprint_speeds.slowest,  // the slowest section of a run, in m/s
+  max_speed: MetresPerSecond = sprint_speeds.fastest,  // the fastest
+} where min_speed < max_speed, "--min-speed must be below --max-speed"
 
 data Pack {
   out: cli.File,  // the new dump, which mustn't exist yet
 }
 
 Command is cli.Cli
+Runs is cli.Cli { gates as "--gates METRES", start_list as "--start-list FILE" }
 Pack is cli.Cli { out as "--out DUMP" }
 
 table Cause      | exit_code: u8 {
@@ -43,6 +56,27 @@ fn load_dump(file: cli.File) -> List<Break> {
   }
 }
 
+fn load_start_list(file: cli.File) -> List<Starter> {
+  text = io.read_text(file.path())
+  start_list.parse(text) catch e { fail bad_input(file, "{e}") }
+}
+
+fn print_runs(file: cli.File, options: Runs) {
+  given = load_dump(file)
+
+  // If a distance was left out of --gates, the later ones would all be wrong.
+  if given.first_where(event => event.gate > options.gates.finish()) is some(event) {
+    fail bad_input(
+      file,
+      "it has gate {event.gate}, but --gates only places 0 to {options.gates.finish()}",
+    )
+  }
+
+  speeds = Speeds { slowest: options.min_speed, fastest: options.max_speed }
+  found = Session(given, load_start_list(options.start_list), options.gates, speeds)
+  io.write_stdout(report.render(found, options.gates))
+}
+
 fn print_events(file: cli.File) {
   var output = "gate,tick,duration\n"
   for found in load_dump(file) { output.add("{found.gate},{found.tick},{found.duration}\n") }
@@ -57,6 +91,7 @@ fn pack(file: cli.File, options: Pack) {
 
 fn run(command: Command) {
   match command {
+    :runs(file, options) => print_runs(file, options)
     :events(file) => print_events(file)
     :pack(file, options) => pack(file, options)
   }

@@ -45,3 +45,43 @@ test "nothing is printed if the old reader disagrees" with scenarios {
       == refused(3, "dump: the old reader finds 0 beam breaks, and not 3")
   })
 }
+
+const demo_events: [u8] = embed "../demo/events.csv"
+const demo_list: [u8] = embed "../demo/start-list.csv"
+const demo_report: [u8] = embed "../demo/report.txt"
+
+test "the demo's report has its runs, blanks and discards" with scenarios {
+  scenarios.run(
+    main,
+    autostart: false,
+    files: [("events", demo_events), ("list", demo_list)],
+    () => {
+      expect run_command("pack events --out dump") == CommandResult {}
+      expect run_command("runs dump --gates 0,10,20,30 --start-list list")
+        == CommandResult { stdout: demo_report.utf8_lossy() }
+    },
+  )
+}
+
+const runs_command = "runs dump --gates 0,10,20 --start-list list"
+
+test "the speeds decide what counts as a run" with scenarios {
+  with_dump(() => {
+    write_file("list", "athlete,start\nKeisha,0:05\n")
+    expect run_command(runs_command).stdout.ends_with("3.0500\n\nNothing was discarded.\n")
+    limit = each("--min-speed 9", "--max-speed 5")
+    expect run_command("{runs_command} {limit}").stdout
+      .starts_with("No runs were found.\n\nNo run was found for:\n  Keisha at 0:05\n")
+  })
+}
+
+test "a track or a start list that can't be right is refused" with scenarios {
+  with_dump(() => {
+    write_file("list", "athlete,start\nKeisha,soon\n")
+    expect run_command(runs_command) == refused(1, "list: line 2: a start must be like 12:05")
+    expect run_command("runs dump --gates 0,20 --start-list list")
+      == refused(1, "dump: it has gate 2, but --gates only places 0 to 1")
+    expect run_command("{runs_command} --min-speed 13")
+      == refused(2, "--min-speed must be below --max-speed (see --help)")
+  })
+}
