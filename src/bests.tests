@@ -1,0 +1,51 @@
+import ./runs { Run }
+import ./samples { hit, track_of }
+import ./session { Doubt }
+
+const header = "athlete,from_m,to_m,seconds\n"
+
+fn attempt_of(athlete: Str, milliseconds: Int, doubts: [Doubt] = []) -> Attempt {
+  Attempt { run: Run([hit(0, 0, 90), hit(1, milliseconds, 30)]), athlete, doubts }
+}
+
+test "a best is set, kept, equalled and improved, however the name is typed" {
+  var bests = Bests.from_csv("")
+  attempts = [("Dane", 4200), ("dane", 4300), ("DANE", 4200), ("Dane", 4100)].map(
+    ((athlete, milliseconds)) => attempt_of(athlete, milliseconds)
+  )
+  expect bests.record(attempts, track_of("0,30")) == [:first, none, :equalled, :improved(4.2)]
+  expect bests.to_csv() == "{header}Dane,0.00,30.00,4.1000\n"
+}
+
+test "no doubt of any kind lets a run set or improve a best" {
+  saved = "{header}Dane,0.00,30.00,4.2000\n"
+  var bests = Bests.from_csv(saved)
+  doubtful = attempt_of(each("Dane", "Keisha"), 3000, [each(Doubt.all)])
+  expect bests.record([doubtful], track_of("0,30")) == [none]
+  expect bests.to_csv() == saved
+}
+
+test "each athlete has their own best for each stretch of track" {
+  var bests = Bests.from_csv("{header}Dane,0,30,4.2\n")
+  expect bests.record([attempt_of("Dane", 3300)], track_of("20,50")) == [:first]
+  expect bests.record([attempt_of("Keisha", 4100)], track_of("0,30")) == [:first]
+  expect bests.to_csv()
+    == "{header}Dane,0.00,30.00,4.2000\nDane,20.00,50.00,3.3000\nKeisha,0.00,30.00,4.1000\n"
+}
+
+test "what's saved reads back the same" (offers: List<Best>) {
+  var bests = Bests {}
+  for best in offers { _ = bests.offer(best) }
+  for athlete in ["=1+1", "'=2", "Brown, \"Dane\""] {
+    _ = bests.offer(Best { athlete, from: 0, to: 30, time: 4 })
+  }
+
+  expect Bests.from_csv(bests.to_csv()) == bests
+}
+
+test "a file that saving would damage is refused" {
+  expect Bests.from_csv("athlete,from_m,to_m,seconds,note\n") fails Invalid.wrong_header
+  expect Bests.from_csv("{header}Dane,0,30,4.2\ndane,0,30,4.1\n") fails Invalid.repeated(3)
+  time = each("0", "-1", "4.12345", "")
+  expect Bests.from_csv("{header}Dane,0,30,{time}\n") fails csv.RecordError { line: 2, .. }
+}
