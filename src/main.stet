@@ -3,6 +3,7 @@ import cli
 import csv
 import io
 import system
+import ./bests { Achievement, Bests }
 import ./breaks { Break }
 import ./dump
 import ./report
@@ -19,6 +20,7 @@ type Command =
 data Runs {
   gates: Track,  // each gate's distance in metres, such as 0,10,20,30
   start_list: cli.File,  // a CSV of the athletes, in running order
+  bests: cli.File?,  // a CSV of personal bests to update, which is made if it's missing
   min_speed: MetresPerSecond = sprint_speeds.slowest,  // the slowest section of a run, in m/s
   max_speed: MetresPerSecond = sprint_speeds.fastest,  // the fastest
 } where min_speed < max_speed, "--min-speed must be below --max-speed"
@@ -28,7 +30,11 @@ data Pack {
 }
 
 Command is cli.Cli
-Runs is cli.Cli { gates as "--gates METRES", start_list as "--start-list FILE" }
+
+Runs is cli.Cli {
+  gates as "--gates METRES", start_list as "--start-list FILE", bests as "--bests FILE"
+}
+
 Pack is cli.Cli { out as "--out DUMP" }
 
 table Cause      | exit_code: u8 {
@@ -61,6 +67,20 @@ fn load_start_list(file: cli.File) -> List<Starter> {
   start_list.parse(text) catch e { fail bad_input(file, "{e}") }
 }
 
+// Returns what each run achieved. Without a file of bests, none achieves anything.
+fn update_bests(options: Runs, found: Session) -> List<Achievement?> {
+  var achievements = List.filled<Achievement?>(found.attempts.size, none)
+  file = options.bests else return achievements
+  io.update(file.path(), saved => {
+    text = (saved else "".bytes).utf8() else fail bad_input(file, "it isn't UTF-8 text")
+    var standing = Bests.from_csv(text) catch e { fail bad_input(file, "{e}") }
+    achievements = standing.record(found.attempts, options.gates)
+    standing.to_csv().into_bytes()
+  })
+
+  achievements
+}
+
 fn print_runs(file: cli.File, options: Runs) {
   given = load_dump(file)
 
@@ -74,7 +94,8 @@ fn print_runs(file: cli.File, options: Runs) {
 
   speeds = Speeds { slowest: options.min_speed, fastest: options.max_speed }
   found = Session(given, load_start_list(options.start_list), options.gates, speeds)
-  io.write_stdout(report.render(found, options.gates))
+  achievements = update_bests(options, found)
+  io.write_stdout(report.render(found, achievements, options.gates))
 }
 
 fn print_events(file: cli.File) {

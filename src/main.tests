@@ -1,5 +1,7 @@
 // These tests run the real main, and the real C code, on a simulated machine.
-import server/scenarios { CommandResult, run_command, write_file }
+import server/scenarios {
+  CommandResult, check_all_or_nothing, check_concurrent, read_file, run_command, write_file,
+}
 import ./legacy { Legacy }
 
 const events = "gate,tick,duration\n0,50000,900\n1,68500,350\n2,80500,300\n"
@@ -83,5 +85,54 @@ test "a track or a start list that can't be right is refused" with scenarios {
       == refused(1, "dump: it has gate 2, but --gates only places 0 to 1")
     expect run_command("{runs_command} --min-speed 13")
       == refused(2, "--min-speed must be below --max-speed (see --help)")
+  })
+}
+
+const bests_header = "athlete,from_m,to_m,seconds\n"
+
+test "a best is saved and announced, and reading the dump again changes nothing" with scenarios {
+  with_dump(() => {
+    write_file("list", "athlete\nKeisha\n")
+    write_file("bests", "{bests_header}Keisha,0,20,3.1\n")
+    for ending in ["  personal best, down from 3.1000\n", "  equals their personal best\n"] {
+      expect run_command("{runs_command} --bests bests").stdout.contains(ending)
+      expect read_file("bests") == "{bests_header}Keisha,0.00,20.00,3.0500\n"
+    }
+  })
+}
+
+test "no best is saved for a guessed name, or if the old reader disagrees" with scenarios {
+  with_dump(() => {
+    write_file("list", "athlete\nKeisha\nDane\n")
+    expect run_command("{runs_command} --bests bests").stdout.contains("doubtful: the start list")
+    write_file("list", "athlete\nKeisha\n")
+    Legacy.read_events.answer_next([])
+    expect run_command("{runs_command} --bests bests").exit_code == 3
+    expect read_file("bests") == bests_header
+  })
+}
+
+test "an input that's named as the bests by mistake is left alone" with scenarios {
+  with_dump(() => {
+    write_file("list", "athlete\nKeisha\n")
+    expect run_command("{runs_command} --bests {each("list", "dump")}").exit_code == 1
+    expect read_file("list") == "athlete\nKeisha\n"
+    expect run_command("events dump").stdout == events
+  })
+}
+
+test "two sessions that save at once both keep their bests" with scenarios {
+  with_dump(() => {
+    write_file("list1", "athlete\nKeisha\n")
+    write_file("list2", "athlete\nDane\n")
+    check_concurrent("{runs_command}1 --bests bests", "{runs_command}2 --bests bests")
+  })
+}
+
+test "whatever fails, the bests are the old ones or the new ones" with scenarios {
+  with_dump(() => {
+    write_file("list", "athlete\nKeisha\n")
+    write_file("bests", "{bests_header}Dane,0,20,3.1\n")
+    check_all_or_nothing("{runs_command} --bests bests")
   })
 }

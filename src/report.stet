@@ -1,6 +1,7 @@
 // Lays a session out for the coach to read.
 import printf
 import unicode
+import ./bests { Achievement }
 import ./breaks { Gate, Tick, seconds, ticks_per_second }
 import ./runs { Run, Split }
 import ./session { Attempt, Session }
@@ -8,16 +9,20 @@ import ./sorting { Discard }
 import ./start_list { Starter }
 import ./track { Track, metres_text }
 
-pub fn render(found: Session, track: Track) -> Text {
+// `achievements` has an item for each of the session's attempts.
+pub fn render(found: Session, achievements: [Achievement?], track: Track) -> Text {
   var parts = List<Text>()
-  for index, attempt in found.attempts { parts.push(attempt_part(index + 1, attempt, track)) }
+  for index, attempt in found.attempts {
+    parts.push(attempt_part(index + 1, attempt, achievements[index], track))
+  }
+
   if found.attempts.is_empty() { parts.push("No runs were found.\n") }
   if not found.absent.is_empty() { parts.push(absent_part(found.absent)) }
   parts.push(discards_part(found.discards, track))
   parts.join("\n")
 }
 
-fn attempt_part(number: Int, attempt: Attempt, track: Track) -> Text {
+fn attempt_part(number: Int, attempt: Attempt, achieved: Achievement?, track: Track) -> Text {
   name = printf.replace_control_chars(attempt.athlete else "(not on the start list)")
   var rows: List<List<Text>> = [["gate", "tick", "seconds", "m/s"]]
   for gate, split in attempt.run.splits(track.positions.size) {
@@ -29,7 +34,16 @@ fn attempt_part(number: Int, attempt: Attempt, track: Track) -> Text {
   var text = "Run {number} at {clock(attempt.run.first().tick)}: {name}\n"
   text.add(indented_table(rows))
   for doubt in attempt.doubts { text.add("  doubtful: {doubt.description}\n") }
+  if achieved is some(achievement) { text.add("  {announcement(achievement)}\n") }
   text
+}
+
+fn announcement(achievement: Achievement) -> Text {
+  match achievement {
+    :first => "personal best, the first over this distance"
+    :improved(previous) => "personal best, down from {previous}"
+    :equalled => "equals their personal best"
+  }
 }
 
 fn split_row(gate: Gate, split: Split, track: Track) -> List<Text> {

@@ -23,6 +23,11 @@ expect_exit 0 "$PROGRAM" pack events.csv --out gates.dump
 expect_exit 0 "$PROGRAM" events gates.dump
 diff events.csv out
 
+printf 'athlete\nKeisha\n' > list.csv
+expect_exit 0 "$PROGRAM" runs gates.dump --gates 0,10 --start-list list.csv --bests bests.csv
+expect_text out 'personal best, the first over this distance'
+expect_text bests.csv 'Keisha,0.00,10.00,1.8500'
+
 head -c 15 gates.dump > cut.dump
 expect_exit 1 "$PROGRAM" events cut.dump
 expect_text err 'the dump has 15 bytes, but its header says 23'
