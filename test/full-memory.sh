@@ -1,0 +1,28 @@
+#!/bin/sh
+# Takes a dump of all 65,535 records through each command.
+set -eu
+
+# 7,000 runs, each with a hand and a walk back, are 63,000 records. With 250 rollovers of the clock,
+# 2,285 flickers of one beam fill the rest.
+awk 'function hit(gate, after, duration) { printf "%d,%.0f,%d\n", gate, start + after, duration }
+BEGIN {
+  print "gate,tick,duration"
+  print "athlete" > "list.csv"
+  for (run = 0; run < 7000; run++) {
+    print "Athlete " run > "list.csv"
+    start = run * 600000
+    hit(0, 0, 220); hit(0, 800, 900); hit(1, 19300, 350); hit(2, 31300, 300); hit(3, 42800, 280)
+    for (gate = 3; gate >= 0; gate--) hit(gate, 400000 - gate * 80000, 2000)
+  }
+  for (flicker = 0; flicker < 2285; flicker++) hit(2, 500000 + flicker * 10, 3)
+}' > events.csv
+
+"$PROGRAM" pack events.csv --out full.dump
+[ "$(wc -c < full.dump)" -eq $((6 + 5 * 65535 + 2)) ]
+"$PROGRAM" events full.dump | cmp - events.csv
+
+"$PROGRAM" runs full.dump --gates 0,10,20,30 --start-list list.csv --bests bests.csv > report
+[ "$(grep -c 'total  *4.2000$' report)" -eq 7000 ]
+[ "$(grep -c 'hand$' report)" -eq 9285 ]
+[ "$(grep -c 'walking back$' report)" -eq 28000 ]
+[ "$(grep -c ',0.00,30.00,4.2000$' bests.csv)" -eq 7000 ]
