@@ -55,6 +55,7 @@ fn Bests.offer(edit self, offered: Best) -> Achievement? {
   }
 
   claim is_no_slower(self, old self)
+  claim @is_as_quick_as(offered)
 
   category = offered.category()
   var achievement = Achievement.first
@@ -74,6 +75,10 @@ spec fn is_no_slower(now: Bests, before: Bests) -> Bool {
   }
 }
 
+spec fn Bests.is_as_quick_as(self, offered: Best) -> Bool {
+  @by_category.get(offered.category()) is some(best) and best.time <= offered.time
+}
+
 // Takes a session's runs in order, and returns what each achieved.
 pub fn Bests.record(edit self, attempts: [Attempt], track: Track) -> List<Achievement?> {
   // A doubtful run never sets a personal best: each new one was run by its athlete, beyond doubt.
@@ -88,6 +93,11 @@ pub fn Bests.record(edit self, attempts: [Attempt], track: Track) -> List<Achiev
 
   // No best is lost or made slower.
   claim is_no_slower(self, old self)
+
+  // A run that's beyond doubt does count.
+  claim every attempt in attempts {
+    if candidate(attempt, track) is some(offered) { @is_as_quick_as(offered) }
+  }
 
   var achievements = List<Achievement?>()
   for attempt in attempts {

@@ -26,6 +26,10 @@ pub data Session { attempts: List<Attempt>, absent: List<Starter>, discards: Lis
 
 // The breaks have to be in order of time, and at the track's gates.
 pub fn Session.new(given: [Break], starters: [Starter], track: Track, speeds: Speeds) -> Session {
+  // Naming and doubting change no run and no discard.
+  claim result.attempts.map(attempt => attempt.run) == sorting.sort(given, track, speeds).runs
+  claim result.discards == sorting.sort(given, track, speeds).discards
+
   sorted = sorting.sort(given, track, speeds)
   is_contested = rivals.contested(sorted, track, speeds)
   var pairings = List.filled<Pairing?>(sorted.runs.size, none)
