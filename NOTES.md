@@ -16,3 +16,28 @@
 5. A doubtful run never sets a personal best, and a best is never lost or made slower.
 6. No beam break vanishes: each is in a run or is listed as discarded.
 7. No time is shown or saved unless the old reader finds the same raw ticks.
+
+## Other rules
+- There's one lane, and athletes start one at a time. Several may be on the track at once.
+- A time runs from the moment that a body first breaks a beam.
+- A break under 12 ms is a hand. So is one of up to 60 ms within arm's reach of one twice as long,
+  which leaves a blank for a sprinter who passes a gate right beside a walker.
+- A walk back passes two or more gates at 0.5 to 3 m/s, with similar breaks of 80 ms or more.
+- A run passes two or more gates. Each section is from 0.6 to 3 times as fast as the one before, and
+  each break after the first is brief enough to be a body at that speed.
+- The section after a missed gate spans it. If the start or the finish was missed, the total covers
+  only the gates that were passed, and says so.
+- A run is doubtful if:
+  - its start, its finish or more than one gate was missed
+  - its first break is as long as the gates can count, or its last is 80 ms or more
+  - its first section is over 2 s slower than at its second's speed, or is 30 m or less and about as
+    fast as its second after a slow first break
+  - another break fits it too, or one of its own fits another run or a walk
+  - its name is a guess.
+- A start time pins a name to a run if each is the only one within 5 s of the other. Between pins,
+  names go in order, and are guesses unless the numbers and any times agree. A pin is a guess too if
+  the name beside it has no time and may lack a run.
+- A best is kept for each athlete and each pair of first and last distances. Case doesn't count in a
+  name, and a tie leaves the best as it was.
+- A damaged dump is refused whole. So is one with a gate that `--gates` doesn't place, and a file of
+  bests with other columns or a repeated row.
