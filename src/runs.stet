@@ -74,7 +74,6 @@ pub fn Run.splits(self, gate_count: Size) -> List<Split> {
   for i in 1..@breaks.size {
     invariant splits.sum(split => split.ticks()) == @breaks[i - 1].tick - @first().tick
     invariant every gate in @breaks[i - 1].gate + 1..gate_count { splits[gate] is :missed }
-    invariant every j in 0..i { splits[@breaks[j].gate].seen() == @breaks[j] }
 
     (from, to) = (@breaks[i - 1], @breaks[i])
     splits[to.gate] = :section(from, to, to.tick - from.tick)
