@@ -30,6 +30,13 @@ pub fn Session.new(given: [Break], starters: [Starter], track: Track, speeds: Sp
   claim result.attempts.map(attempt => attempt.run) == sorting.sort(given, track, speeds).runs
   claim result.discards == sorting.sort(given, track, speeds).discards
 
+  // A run that lacks its start or its finish is given a doubt.
+  claim every attempt in result.attempts {
+    if attempt.doubts.is_empty() {
+      attempt.run.first().gate == 0 and attempt.run.last().gate == track.finish()
+    }
+  }
+
   sorted = sorting.sort(given, track, speeds)
   is_contested = rivals.contested(sorted, track, speeds)
   var pairings = List.filled<Pairing?>(sorted.runs.size, none)
