@@ -32,7 +32,8 @@
   - its first break is as long as the gates can count, or its last is 80 ms or more
   - its first section is over 2 s slower than at its second's speed, or is 30 m or less and about as
     fast as its second after a slow first break
-  - another break fits it too, or one of its own fits another run or a walk
+  - another break fits it too, or one of its own fits another run or a walk. That includes a run of
+    just two gates, made with a break that "fits no run"
   - its name is a guess.
 - A start time pins a name to a run if each is the only one within 5 s of the other. Between pins,
   names go in order, and are guesses unless the numbers and any times agree. A pin is a guess too if

@@ -112,6 +112,22 @@ test "no best is saved for a guessed name, or if the old reader disagrees" with 
   })
 }
 
+// Checks that Ann's one run is shown with this total, but is contested and sets no best.
+fn expect_contested(gates: Str, rows: Str, total: Str) {
+  write_file("list", "athlete\nAnn\n")
+  write_file("rows", "gate,tick,duration\n{rows.replace(" ", "\n")}\n")
+  expect run_command("pack rows --out dump") == CommandResult {}
+  expect run_command("runs dump --gates {gates} --start-list list --bests bests").stdout
+    .contains(" {total}\n  doubtful: its breaks could be matched another way\n\n")
+  expect read_file("bests") == bests_header
+}
+
+test "no best is saved if the finish makes another run with a discarded break" with scenarios {
+  scenarios.run(main, autostart: false, () => {
+    expect_contested("0,30,60", "0,1033605,2385 1,1146338,311 2,1183123,304", "14.9518")
+  })
+}
+
 test "an input that's named as the bests by mistake is left alone" with scenarios {
   with_dump(() => {
     write_file("list", "athlete\nKeisha\n")

@@ -66,6 +66,11 @@ fn Motion.allows_section(self, from: Break, to: Break) -> Bool {
   }
 }
 
+// Returns whether these two breaks would make a trail by themselves, whichever came first.
+pub fn Motion.links(self, one: Break, other: Break) -> Bool {
+  @allows_section(one, other) or @allows_section(other, one)
+}
+
 // Returns whether whoever made the breaks in `trail` could have made `next` after them.
 pub fn Motion.can_follow(self, trail: [Break], next: Break) -> Bool {
   claim if result and trail.last() is some(last) { @gait.is_onward(last, next) }

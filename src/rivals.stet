@@ -73,6 +73,22 @@ fn fits_a_walk(
   }
 }
 
+// Returns whether one of the run's breaks would make another run with a stray break, which needn't
+// fit the rest of this one.
+fn fits_a_discard(
+  run: Run,
+  owners: Map<Break, Owner>,
+  bodies: Timeline,
+  sprinting: Motion,
+) -> Bool {
+  run.breaks.any(own => {
+    any gate in 0..sprinting.track.positions.size {
+      sprinting.within_reach(bodies, own, gate)
+        .any(other => not owners.has(other) and sprinting.links(own, other))
+    }
+  })
+}
+
 // Says of each run whether it has a rival, or holds a break that could be another runner's or a
 // walker's.
 pub fn contested(sorted: Sorting, track: Track, speeds: Speeds) -> List<Bool> {
@@ -101,6 +117,8 @@ pub fn contested(sorted: Sorting, track: Track, speeds: Speeds) -> List<Bool> {
         some(:walk(_)) => {}
       }
     }
+
+    is_contested[index] = is_contested[index] or fits_a_discard(run, owners, bodies, sprinting)
   }
 
   is_contested

@@ -27,3 +27,15 @@ test "a walker at the start line is a rival only if the two breaks are alike" {
   slow_start = without_gate(sprint(24_600), 0) + [hit(0, 24_600, 180)]
   expect contested_in(walk + slow_start) == [true]
 }
+
+test "a stray that doesn't fit a run is a rival if it makes another run with one of its breaks" {
+  missed = without_gate(sprint(5000), 1)
+
+  // Both are too early to follow the start, and only the first is near enough to the rest.
+  expect contested_in(missed + [hit(1, 5500, 35)]) == [true]
+  expect contested_in(missed + [hit(1, 2000, 35)]) == [false]
+
+  // These are too late to follow the break at 20 m, and only the first could follow the start.
+  expect contested_in(sprint(0) + [hit(3, 10_000, 60)]) == [true]
+  expect contested_in(sprint(0) + [hit(3, 10_001, 60)]) == [false]
+}
