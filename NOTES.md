@@ -35,6 +35,11 @@
   - another break fits it too, or one of its own fits another run or a walk. That includes a run of
     just two gates, made with a break that "fits no run"
   - its name is a guess.
+- A hand of 12 ms or more can be such a break too:
+  - in place of the run's own, if it's over half as long, or is 10 cm deep at the section's speed.
+    Depth doesn't count within 0.25 s of a standing start, which is one before 5 m whose first
+    section takes 0.4 s more than 12.5 m/s would
+  - at a gate that the run missed, if it's that deep in another run, and doesn't just fill the blank.
 - A start time pins a name to a run if each is the only one within 5 s of the other. Between pins,
   names go in order, and are guesses unless the numbers and any times agree. A pin is a guess too if
   the name beside it has no time and may lack a run.

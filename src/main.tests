@@ -128,6 +128,12 @@ test "no best is saved if the finish makes another run with a discarded break" w
   })
 }
 
+test "no best is saved if a flying start was taken for a bystander's hand" with scenarios {
+  scenarios.run(main, autostart: false, () => {
+    expect_contested(each("30,40", "0,10"), "0,2526666,3822 0,2536617,385 1,2548984,337", "2.2318")
+  })
+}
+
 test "an input that's named as the bests by mistake is left alone" with scenarios {
   with_dump(() => {
     write_file("list", "athlete\nKeisha\n")

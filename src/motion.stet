@@ -38,7 +38,9 @@ pub fn Gait.is_onward(self, from: Break, to: Break) -> Bool {
 pub fn is_walkers_length(event: Break) -> Bool { event.duration >= shortest_walker }
 
 // Returns how deep something was, in metres, if it made this break at this speed.
-fn depth(event: Break, speed: F64) -> F64 { speed * F64(event.duration) / F64(ticks_per_second) }
+pub fn depth(event: Break, speed: F64) -> F64 {
+  speed * F64(event.duration) / F64(ticks_per_second)
+}
 
 // Successive sprinters also break gates in falling order, but only a walker's breaks are long and
 // alike.

@@ -5,7 +5,13 @@ import ./motion { Motion }
 import ./runs { Run }
 import ./sorting { Sorting }
 import ./timeline { Timeline }
-import ./track { Speeds, Track }
+import ./track { Metres, Speeds, Track, sprint_speeds }
+
+// From this far past the start line, a sprinter is no longer slow through the beam.
+const run_up: Metres = 5
+
+// 0.4 s. A standing start takes at least this much longer than top speed would.
+const least_start_cost = 4000
 
 // A number is a position in one of a Sorting's lists. A stray break has no owner.
 type Owner = run(Size) | walk(Size) | hand
@@ -73,8 +79,31 @@ fn fits_a_walk(
   }
 }
 
-// Returns whether one of the run's breaks would make another run with a stray break, which needn't
-// fit the rest of this one.
+// A hand at a standing start lasts as long as a body at full speed, so it's known by its place.
+fn is_starters_hand(hand: Break, run: Run, track: Track) -> Bool {
+  (first, second) = (run.breaks[0], run.breaks[1])
+  (fewest, _) = track.travel_ticks(first.gate, second.gate, sprint_speeds)
+  hand.gate == first.gate
+    and track.positions[first.gate] < run_up
+    and second.tick - first.tick >= fewest + least_start_cost
+    and (hand.tick - first.tick).abs() <= hands.longest_swing
+}
+
+// Returns whether a hand that fits the run could be the sprinter, and `own` a bystander.
+fn could_replace(hand: Break, own: Break, run: Run, track: Track) -> Bool {
+  if not hands.is_much_briefer(hand, own) { return true }
+  neighbour = run.breaks.last_where(event => event.gate < own.gate) else run.breaks[1]
+  hands.is_deep_as_body(hand, neighbour, track) and not is_starters_hand(hand, run, track)
+}
+
+// Every walker swings their hands, so only one at a gate that the run missed is looked at again. If
+// it fits the whole run, it would just fill that blank.
+fn is_in_question(hand: Break, run: Run, sprinting: Motion) -> Bool {
+  run.at(hand.gate) is none and not sprinting.could_use(run.breaks, hand)
+}
+
+// Returns whether one of the run's breaks would make another run with a discarded one, which
+// needn't fit the rest of this run.
 fn fits_a_discard(
   run: Run,
   owners: Map<Break, Owner>,
@@ -83,8 +112,13 @@ fn fits_a_discard(
 ) -> Bool {
   run.breaks.any(own => {
     any gate in 0..sprinting.track.positions.size {
-      sprinting.within_reach(bodies, own, gate)
-        .any(other => not owners.has(other) and sprinting.links(own, other))
+      sprinting.within_reach(bodies, own, gate).any(other => match owners.get(other) {
+        none => sprinting.links(own, other)
+        some(:hand) => sprinting.links(own, other)
+          and hands.is_deep_as_body(other, own, sprinting.track)
+          and is_in_question(other, run, sprinting)
+        some(:run(_) | :walk(_)) => false
+      })
     }
   })
 }
@@ -109,8 +143,8 @@ pub fn contested(sorted: Sorting, track: Track, speeds: Speeds) -> List<Bool> {
           is_contested[other] = true
         }
         some(:hand) => {
-          own = run.breaks.first_where(event => event.gate == rival.gate) else continue
-          if not hands.is_much_briefer(rival, own) { is_contested[index] = true }
+          own = run.at(rival.gate) else continue
+          if could_replace(rival, own, run, track) { is_contested[index] = true }
         }
 
         // The walker would need the run's break in exchange, which was tried above.

@@ -1,9 +1,9 @@
-import ./samples { hit, in_time_order, sprint, thirty_metres, walk_back, without_gate }
+import ./samples { hit, in_time_order, sprint, track_of, walk_back, without_gate }
 import ./track { sprint_speeds }
 
-fn contested_in(given: [Break]) -> List<Bool> {
-  sorted = sorting.sort(in_time_order(given), thirty_metres(), sprint_speeds)
-  contested(sorted, thirty_metres(), sprint_speeds)
+fn contested_in(given: [Break], positions: Str = "0,10,20,30") -> List<Bool> {
+  sorted = sorting.sort(in_time_order(given), track_of(positions), sprint_speeds)
+  contested(sorted, track_of(positions), sprint_speeds)
 }
 
 test "sprinters are contested only if they're close enough to mix up" {
@@ -38,4 +38,40 @@ test "a stray that doesn't fit a run is a rival if it makes another run with one
   // These are too late to follow the break at 20 m, and only the first could follow the start.
   expect contested_in(sprint(0) + [hit(3, 10_000, 60)]) == [true]
   expect contested_in(sprint(0) + [hit(3, 10_001, 60)]) == [false]
+}
+
+test "a sprinter who is taken for a bystander's hand is a rival, on either side of them" {
+  passed = sprint(1000)[each(1..4)]
+  bystander = hit(passed.gate, passed.tick / 10 + each(-150, 150), 70)
+  expect contested_in(sprint(1000) + [bystander]) == [true]
+
+  flying: List<Break> = [hit(0, 1000, 35), hit(1, 2200, 33)]
+  expect contested_in(flying + [hit(0, each(800, 1200), 100)], "30,40") == [true]
+}
+
+test "a sprinter's own slow hand is no rival" {
+  expect contested_in(sprint(1000) + [hit(0, each(800, 1250), 25)]) == [false]
+  expect contested_in(sprint(1000) + [hit(1, each(2800, 2920), 14)]) == [false]
+}
+
+test "a hand at the start line is a rival if it's too far off to be the starter's" {
+  slow_start = without_gate(sprint(1000), 0) + [hit(0, 1000, 150)]
+  expect contested_in(slow_start + [hit(0, each(749, 1251), 25)]) == [true]
+}
+
+test "a hand at a missed gate is a rival if it could be a body in another run" {
+  // A walker passes 10 m at 16 s, too soon after this start for a hand there to fit the same run.
+  given = walk_back(0) + without_gate(sprint(15_800), 1)
+  expect contested_in(given + [hit(1, 16_400, 35)]) == [true]
+  expect contested_in(given + [hit(1, 16_400, 15)]) == [false]
+}
+
+test "a hand that only fills a run's blank is no rival" {
+  expect contested_in(walk_back(0) + sprint(14_500)) == [false]
+}
+
+test "a hand at the start line is a rival if the run is too quick for a standing start" {
+  start: List<Break> = [hit(0, 900, 30), hit(0, 1000, 100)]
+  expect contested_in(start + [hit(1, 2199, 30)], "0,10") == [true]
+  expect contested_in(start + [hit(1, 2200, 30)], "0,10") == [false]
 }
