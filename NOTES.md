@@ -35,7 +35,8 @@
   - another break fits it too, or one of its own fits another run or a walk. That includes a run of
     just two gates, made with a break that "fits no run"
   - its name is a guess.
-- A hand of 12 ms or more can be such a break too:
+- A walk's break of up to 150 ms can be such a break, since it may be a sprinter's start.
+- So can a hand of 12 ms or more:
   - in place of the run's own, if it's over half as long, or is 10 cm deep at the section's speed.
     Depth doesn't count within 0.25 s of a standing start, which is one before 5 m whose first
     section takes 0.4 s more than 12.5 m/s would

@@ -13,6 +13,9 @@ const run_up: Metres = 5
 // 0.4 s. A standing start takes at least this much longer than top speed would.
 const least_start_cost = 4000
 
+// 150 ms, which is a body of 30 cm at the 2 m/s of someone who has just set off.
+const longest_start = 1500
+
 // A number is a position in one of a Sorting's lists. A stray break has no owner.
 type Owner = run(Size) | walk(Size) | hand
 
@@ -147,8 +150,9 @@ pub fn contested(sorted: Sorting, track: Track, speeds: Speeds) -> List<Bool> {
           if could_replace(rival, own, run, track) { is_contested[index] = true }
         }
 
-        // The walker would need the run's break in exchange, which was tried above.
-        some(:walk(_)) => {}
+        // A walker who steps aside early can be given a sprinter's start. For a longer break, the
+        // walker would need the run's in exchange, which was tried above.
+        some(:walk(_)) => if rival.duration <= longest_start { is_contested[index] = true }
       }
     }
 

@@ -21,7 +21,7 @@ test "a run that took the start of the one behind is contested, and so is that o
   expect contested_in(without_gate(sprint(0), 0) + sprint(800)) == [true, true]
 }
 
-test "a walker at the start line is a rival only if the two breaks are alike" {
+test "a slow walker at the start line is a rival only if the two breaks are alike" {
   walk = walk_back(0)
   expect contested_in(walk + sprint(24_600)) == [false]
   slow_start = without_gate(sprint(24_600), 0) + [hit(0, 24_600, 180)]
@@ -74,4 +74,10 @@ test "a hand at the start line is a rival if the run is too quick for a standing
   start: List<Break> = [hit(0, 900, 30), hit(0, 1000, 100)]
   expect contested_in(start + [hit(1, 2199, 30)], "0,10") == [true]
   expect contested_in(start + [hit(1, 2200, 30)], "0,10") == [false]
+}
+
+test "a sprinter's start that was given to a walk is a rival of the bystander's that replaced it" {
+  // The walker steps aside after 10 m, and would have reached the line just as the sprinter leaves.
+  walk = List.filled_by(3, passed => hit(3 - passed, 5000 * passed, 120))
+  expect contested_in(walk + sprint(15_000) + [hit(0, 14_400, 300)]) == [true]
 }
