@@ -1,7 +1,7 @@
 // Makes up sessions from the way that bodies move, and compares what's found with what happened.
 import random { Rng }
 import ./breaks { Break }
-import ./samples { in_time_order, track_of }
+import ./samples { in_time_order, track_of, without_gate }
 import ./session { Session }
 import ./start_list { Starter }
 import ./track { Track, sprint_speeds }
@@ -117,4 +117,37 @@ test "sessions that once gave a wrong time with no doubt" {
   )
   (world, found) = simulated(positions, interval, seed)
   expect count_trusted(world, found) < 12
+}
+
+// Someone crosses one beam, at anything from a shuffle to a jog. A gate can't record them while its
+// beam is already broken.
+fn World.add_bystander(edit self, gate: Int, at: F64) {
+  event = Break { gate, tick: ticks(at), duration: ticks(@between(0.2, 0.32) / @between(0.8, 4.0)) }
+  is_clear = @all.all(other => {
+    other.gate != gate or other.end() <= event.tick or event.end() <= other.tick
+  })
+
+  if is_clear { @all.push(event) }
+}
+
+test "a bystander never changes a trusted time, if every gate saw the sprinter" (seed: Int) {
+  var rng = random.new(seed)
+  for positions in ["0,10", "0,40", "30,40", "0,30,60", "20,30,40", "0,5,10,20,40"] {
+    for spread in [0.3, 1.5, 15.0] {
+      var world = World { track: track_of(positions), rng: random.new(rng.below(1 << 32)) }
+      world.add_sprint(20.0)
+      truth = world.runs[0]
+      if truth.size < world.track.positions.size { continue }
+      passed = truth[rng.below(truth.size)]
+      world.add_bystander(passed.gate, F64(passed.tick) / 10_000.0 + world.between(-spread, spread))
+
+      starter = Starter { athlete: "Ann", start: none }
+      found = Session(in_time_order(world.all), [starter], world.track, sprint_speeds)
+      for attempt in found.attempts.filter(attempt => attempt.doubts.is_empty()) {
+        // A sprinter who passes right beside the bystander may be left with a blank there.
+        expect attempt.run.breaks == truth or attempt.run.breaks == without_gate(truth, passed.gate)
+        expect attempt.run.total() == truth[truth.size - 1].tick - truth[0].tick
+      }
+    }
+  }
 }
