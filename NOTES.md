@@ -16,6 +16,8 @@
 5. A doubtful run never sets a personal best, and a best is never lost or made slower.
 6. No beam break vanishes: each is in a run or is listed as discarded.
 7. No time is shown or saved unless the old reader finds the same raw ticks.
+8. Each row of the start list names one run or is listed as having none, and names keep the list's
+   order.
 
 ## Other rules
 - There's one lane, and athletes start one at a time. Several may be on the track at once.

@@ -5,7 +5,7 @@ import ./session { Doubt }
 const header = "athlete,from_m,to_m,seconds\n"
 
 fn attempt_of(athlete: Str, milliseconds: Int, doubts: [Doubt] = []) -> Attempt {
-  Attempt { run: Run([hit(0, 0, 90), hit(1, milliseconds, 30)]), athlete, doubts }
+  Attempt { run: Run([hit(0, 0, 90), hit(1, milliseconds, 30)]), row: 0, athlete, doubts }
 }
 
 test "a best is set, kept, equalled and improved, however the name is typed" {

@@ -11,35 +11,54 @@ const leeway = 5 * ticks_per_second
 // Each of `starter` and `run` is a position in its list.
 pub data Pairing { starter: Size, run: Size, is_sure: Bool }
 
+// The starters and the runs both rise, so none is used twice.
+spec fn are_in_order(pairings: [Pairing], starter_count: Int, run_count: Int) -> Bool {
+  every i, later in pairings {
+    later.starter < starter_count and later.run < run_count and every j in 0..i {
+      pairings[j].starter < later.starter and pairings[j].run < later.run
+    }
+  }
+}
+
 // The departures have to be in order. A starter or a run with no match is in no pairing.
 pub fn pair(starters: [Starter], departures: [Int]) -> List<Pairing> {
-  var pins = find_pins(starters, departures), between_pins = List<Pairing>()
-  for next in 0..=pins.size {
-    (first_starter, first_run) = if pins.get(next - 1) is some(pin) {
-      (pin.starter + 1, pin.run + 1)
-    } else {
-      (0, 0)
-    }
+  claim are_in_order(result, starters.size, departures.size)
 
-    waiting = starters[first_starter..(pins.get(next)?.starter else starters.size)]
-    left = departures[first_run..(pins.get(next)?.run else departures.size)]
-    for found in pair_in_order(waiting, left) {
-      between_pins.push(Pairing {
-        ..found,
-        starter: first_starter + found.starter,
-        run: first_run + found.run,
-      })
-    }
+  pins = find_pins(starters, departures)
+  var pairings = List<Pairing>(), first_starter = 0, first_run = 0
+  for next in 0..pins.size + 1 {
+    invariant first_starter <= starters.size and first_run <= departures.size
+    invariant are_in_order(pairings, first_starter, first_run)
 
-    // If a run is lacking, it may be the pinned starter who didn't go, and an untimed neighbour who
+    pin = pins.get(next)
+    waiting = starters[first_starter..(pin?.starter else starters.size)]
+    left = departures[first_run..(pin?.run else departures.size)]
+
+    // If a run is lacking, it may be a pinned starter who didn't go, and an untimed neighbour who
     // left at that time.
-    if waiting.size > left.size {
-      if next > 0 and waiting[0].start is none { pins[next - 1].is_sure = false }
-      if next < pins.size and waiting[waiting.size - 1].start is none { pins[next].is_sure = false }
+    is_lacking = waiting.size > left.size
+    if is_lacking and next > 0 and waiting[0].start is none {
+      pairings[pairings.size - 1].is_sure = false
+    }
+
+    pairings.append(pair_in_order(waiting, left).map(found => Pairing {
+      ..found,
+      starter: first_starter + found.starter,
+      run: first_run + found.run,
+    }))
+
+    first_starter += waiting.size
+    first_run += left.size
+
+    if pin is some(pinned) {
+      is_guess = is_lacking and waiting[waiting.size - 1].start is none
+      pairings.push(Pairing { ..pinned, is_sure: not is_guess })
+      first_starter += 1
+      first_run += 1
     }
   }
 
-  pins + between_pins
+  pairings
 }
 
 // Returns the range of positions in `sorted` that are within the leeway of `tick`.
@@ -51,6 +70,8 @@ fn near(sorted: [Int], tick: Int) -> (Size, Size) {
 }
 
 fn find_pins(starters: [Starter], departures: [Int]) -> List<Pairing> {
+  claim every pin in result { pin.starter < starters.size and pin.run < departures.size }
+
   times = starters.filter_map(starter => starter.start.map(tick => Int(tick)))
   var pins = List<Pairing>()
   for index, starter in starters {
@@ -64,12 +85,16 @@ fn find_pins(starters: [Starter], departures: [Int]) -> List<Pairing> {
 }
 
 fn pair_in_order(starters: [Starter], departures: [Int]) -> List<Pairing> {
+  claim are_in_order(result, starters.size, departures.size)
+
   is_sure = starters.size == departures.size and every turn, starter in starters {
     if starter.start is some(start) { (departures[turn] - start).abs() <= leeway } else { true }
   }
 
   var pairings = List<Pairing>()
   for index, starter in starters {
+    invariant are_in_order(pairings, index, pairings.size) and pairings.size <= departures.size
+
     if pairings.size == departures.size { break }
     if starter.start is some(start) {
       (first, end) = near(departures, start)

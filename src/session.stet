@@ -19,7 +19,8 @@ pub table Doubt | description: Str {
   unsure_name   | "the start list doesn't match the runs here"
 }
 
-pub data Attempt { run: Run, athlete: Text?, doubts: List<Doubt> }
+// `row` is the position in the start list that `athlete` came from.
+pub data Attempt { run: Run, row: Size?, athlete: Text?, doubts: List<Doubt> }
 
 // `absent` has the starters for whom no run was found.
 pub data Session { attempts: List<Attempt>, absent: List<Starter>, discards: List<Discard> }
@@ -37,23 +38,70 @@ pub fn Session.new(given: [Break], starters: [Starter], track: Track, speeds: Sp
     }
   }
 
-  sorted = sorting.sort(given, track, speeds)
-  is_contested = rivals.contested(sorted, track, speeds)
-  var pairings = List.filled<Pairing?>(sorted.runs.size, none)
-  var unpaired = starters.map(starter => some(starter))
-  for pairing in naming.pair(starters, sorted.runs.map(run => run.departure(track))) {
-    pairings[pairing.run] = pairing
-    unpaired[pairing.starter] = none
+  // A run's name is the one in its row of the start list.
+  claim every attempt in result.attempts {
+    attempt.athlete == attempt.row.map(row => starters[row].athlete)
   }
 
+  // Names keep the list's order, so a row names one run at most.
+  claim every i, later in result.attempts {
+    every j in 0..i {
+      if result.attempts[j].row is some(above) and later.row is some(below) { above < below }
+    }
+  }
+
+  // Just those rows that name no run are listed as having none, once each and in order.
+  claim result.absent == without_a_run(starters, result.attempts)
+
+  sorted = sorting.sort(given, track, speeds)
+  is_contested = rivals.contested(sorted, track, speeds)
+  pairings = pairing_of_each(sorted.runs.map(run => run.departure(track)), starters)
   attempts = List.filled_by(sorted.runs.size, index => {
     (run, pairing) = (sorted.runs[index], pairings[index])
-    athlete = pairing.map(found => starters[found.starter].athlete)
     is_name_sure = pairing?.is_sure == true
-    Attempt { run, athlete, doubts: doubts_about(run, track, is_contested[index], is_name_sure) }
+    Attempt {
+      run,
+      row: pairing?.starter,
+      athlete: pairing.map(found => starters[found.starter].athlete),
+      doubts: doubts_about(run, track, is_contested[index], is_name_sure),
+    }
   })
 
-  Session { attempts, absent: unpaired.filter_map(starter => starter), discards: sorted.discards }
+  Session { attempts, absent: find_absent(starters, attempts), discards: sorted.discards }
+}
+
+// Returns an item for each run.
+fn pairing_of_each(departures: [Int], starters: [Starter]) -> List<Pairing?> {
+  claim result.size == departures.size
+  claim every run, found in result {
+    if found is some(pairing) {
+      pairing.run == run and naming.pair(starters, departures).has(pairing)
+    }
+  }
+
+  claim every pairing in naming.pair(starters, departures) { result[pairing.run] == pairing }
+
+  var by_run = List.filled<Pairing?>(departures.size, none)
+  for pairing in naming.pair(starters, departures) { by_run[pairing.run] = pairing }
+  by_run
+}
+
+spec fn without_a_run(starters: [Starter], attempts: [Attempt]) -> [Starter] {
+  range_list(0, starters.size)
+    .filter(row => not attempts.any(attempt => attempt.row is some(named) and named == row))
+    .map(row => starters[row])
+}
+
+fn find_absent(starters: [Starter], attempts: [Attempt]) -> List<Starter> {
+  claim result == without_a_run(starters, attempts)
+
+  named = Set.of(attempts.filter_map(attempt => attempt.row))
+  var absent = List<Starter>()
+  for row, starter in starters {
+    if not named.has(row) { absent.push(starter) }
+  }
+
+  absent
 }
 
 fn doubts_about(run: Run, track: Track, is_contested: Bool, is_name_sure: Bool) -> List<Doubt> {

@@ -37,7 +37,7 @@ test "a starter with no run, and a run with no starter, are both kept" {
   short = session_of(sprint(0), ["Keisha", "Dane"])
   expect short.absent.map(starter => starter.athlete) == ["Dane"]
   expect short.attempts
-    == [Attempt { run: Run(sprint(0)), athlete: "Keisha", doubts: [:unsure_name] }]
+    == [Attempt { run: Run(sprint(0)), row: 0, athlete: "Keisha", doubts: [:unsure_name] }]
   expect session_of(sprint(0), []).attempts
-    == [Attempt { run: Run(sprint(0)), athlete: none, doubts: [:unsure_name] }]
+    == [Attempt { run: Run(sprint(0)), row: none, athlete: none, doubts: [:unsure_name] }]
 }
