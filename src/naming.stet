@@ -20,15 +20,57 @@ spec fn are_in_order(pairings: [Pairing], starter_count: Int, run_count: Int) ->
   }
 }
 
+spec fn go_in_step(pairings: [Pairing], count: Int) -> Bool {
+  pairings.size == count
+    and every i, pairing in pairings { pairing.starter == i and pairing.run == i }
+}
+
+// The 5 s are written out here, and not taken from `leeway`, so that a slip there is noticed.
+pub spec fn is_on_time(starter: Starter, departure: Int) -> Bool {
+  if starter.start is some(start) { -50_000 <= departure - start <= 50_000 } else { true }
+}
+
+pub spec fn has_no_times(starters: [Starter]) -> Bool {
+  every starter in starters { starter.start is none }
+}
+
 // The departures have to be in order. A starter or a run with no match is in no pairing.
 pub fn pair(starters: [Starter], departures: [Int]) -> List<Pairing> {
   claim are_in_order(result, starters.size, departures.size)
+
+  // A name is a guess if its time is wrong, or if there are no times and the numbers differ.
+  claim every pairing in result {
+    if pairing.is_sure {
+      is_on_time(starters[pairing.starter], departures[pairing.run])
+    }
+  }
+
+  claim if has_no_times(starters) {
+    every pairing in result { pairing.is_sure == (starters.size == departures.size) }
+  }
+
+  // Without times, the first name goes to the first run, and so on until either list ends.
+  claim if has_no_times(starters) { go_in_step(result, min(starters.size, departures.size)) }
 
   pins = find_pins(starters, departures)
   var pairings = List<Pairing>(), first_starter = 0, first_run = 0
   for next in 0..pins.size + 1 {
     invariant first_starter <= starters.size and first_run <= departures.size
     invariant are_in_order(pairings, first_starter, first_run)
+    invariant every pairing in pairings {
+      if pairing.is_sure {
+        is_on_time(starters[pairing.starter], departures[pairing.run])
+      }
+    }
+
+    invariant if next == 0 {
+      first_starter == 0 and first_run == 0 and pairings.is_empty()
+    }
+
+    invariant if has_no_times(starters) and next > 0 {
+      go_in_step(pairings, min(starters.size, departures.size))
+        and every pairing in pairings { pairing.is_sure == (starters.size == departures.size) }
+    }
 
     pin = pins.get(next)
     waiting = starters[first_starter..(pin?.starter else starters.size)]
@@ -71,6 +113,8 @@ fn near(sorted: [Int], tick: Int) -> (Size, Size) {
 
 fn find_pins(starters: [Starter], departures: [Int]) -> List<Pairing> {
   claim every pin in result { pin.starter < starters.size and pin.run < departures.size }
+  claim every pin in result { is_on_time(starters[pin.starter], departures[pin.run]) }
+  claim if has_no_times(starters) { result.is_empty() }
 
   times = starters.filter_map(starter => starter.start.map(tick => Int(tick)))
   var pins = List<Pairing>()
@@ -86,14 +130,29 @@ fn find_pins(starters: [Starter], departures: [Int]) -> List<Pairing> {
 
 fn pair_in_order(starters: [Starter], departures: [Int]) -> List<Pairing> {
   claim are_in_order(result, starters.size, departures.size)
+  claim every pairing in result {
+    if pairing.is_sure {
+      is_on_time(starters[pairing.starter], departures[pairing.run])
+    }
+  }
+
+  claim if has_no_times(starters) {
+    go_in_step(result, min(starters.size, departures.size))
+      and every pairing in result { pairing.is_sure == (starters.size == departures.size) }
+  }
 
   is_sure = starters.size == departures.size and every turn, starter in starters {
     if starter.start is some(start) { (departures[turn] - start).abs() <= leeway } else { true }
   }
 
+  if is_sure {
+    return List.filled_by(starters.size, turn => Pairing { starter: turn, run: turn, is_sure })
+  }
+
   var pairings = List<Pairing>()
   for index, starter in starters {
     invariant are_in_order(pairings, index, pairings.size) and pairings.size <= departures.size
+    invariant if has_no_times(starters) { go_in_step(pairings, index) }
 
     if pairings.size == departures.size { break }
     if starter.start is some(start) {

@@ -4,7 +4,7 @@ import ./motion
 import ./naming { Pairing }
 import ./rivals
 import ./runs { Run }
-import ./sorting { Discard }
+import ./sorting { Discard, Sorting }
 import ./start_list { Starter }
 import ./track { Speeds, Track }
 
@@ -31,10 +31,31 @@ pub fn Session.new(given: [Break], starters: [Starter], track: Track, speeds: Sp
   claim result.attempts.map(attempt => attempt.run) == sorting.sort(given, track, speeds).runs
   claim result.discards == sorting.sort(given, track, speeds).discards
 
-  // A run that lacks its start or its finish is given a doubt.
+  // A run is doubted if its start, its finish or two gates were missed, or if a break is too long.
   claim every attempt in result.attempts {
+    if attempt.doubts.is_empty() { is_well_timed(attempt.run, track) }
+  }
+
+  // So is one that's contested, starts oddly or has no sure name, and no other run is.
+  claim every index, attempt in result.attempts {
+    attempt.doubts.is_empty()
+      == (is_well_timed(attempt.run, track)
+        and not has_odd_start(attempt.run, track)
+        and not rivals.contested(sorting.sort(given, track, speeds), track, speeds)[index]
+        and attempt.row is some(row)
+        and naming.pair(starters, departures_in(sorting.sort(given, track, speeds), track))
+          .has(Pairing { starter: row, run: index, is_sure: true }))
+  }
+
+  // However names are matched, a trusted one is within 5 s of its time. If the list has no times,
+  // it has a row for each run, and this is the run's own.
+  claim every index, attempt in result.attempts {
     if attempt.doubts.is_empty() {
-      attempt.run.first().gate == 0 and attempt.run.last().gate == track.finish()
+      attempt.row is some(row)
+        and naming.is_on_time(starters[row], attempt.run.departure(track))
+        and if naming.has_no_times(starters) {
+          row == index and starters.size == result.attempts.size
+        }
     }
   }
 
@@ -55,7 +76,7 @@ pub fn Session.new(given: [Break], starters: [Starter], track: Track, speeds: Sp
 
   sorted = sorting.sort(given, track, speeds)
   is_contested = rivals.contested(sorted, track, speeds)
-  pairings = pairing_of_each(sorted.runs.map(run => run.departure(track)), starters)
+  pairings = pairing_of_each(departures_in(sorted, track), starters)
   attempts = List.filled_by(sorted.runs.size, index => {
     (run, pairing) = (sorted.runs[index], pairings[index])
     is_name_sure = pairing?.is_sure == true
@@ -68,6 +89,20 @@ pub fn Session.new(given: [Break], starters: [Starter], track: Track, speeds: Sp
   })
 
   Session { attempts, absent: find_absent(starters, attempts), discards: sorted.discards }
+}
+
+// The limits are written out, and not taken from the code that they check.
+spec fn is_well_timed(run: Run, track: Track) -> Bool {
+  gate_count = track.positions.size
+  run.first().gate == 0
+    and run.last().gate == gate_count - 1
+    and run.breaks.size >= gate_count - 1
+    and run.first().duration < 4095
+    and run.last().duration < 800
+}
+
+fn departures_in(sorted: Sorting, track: Track) -> List<Int> {
+  sorted.runs.map(run => run.departure(track))
 }
 
 // Returns an item for each run.
@@ -106,12 +141,11 @@ fn find_absent(starters: [Starter], attempts: [Attempt]) -> List<Starter> {
 
 fn doubts_about(run: Run, track: Track, is_contested: Bool, is_name_sure: Bool) -> List<Doubt> {
   // A run that's beyond doubt was timed over the whole track, and is surely its athlete's own.
-  claim if result.is_empty() {
-    run.first().gate == 0
-      and run.last().gate == track.finish()
+  claim result.is_empty()
+    == (is_well_timed(run, track)
+      and not has_odd_start(run, track)
       and is_name_sure
-      and not is_contested
-  }
+      and not is_contested)
 
   var doubts = List<Doubt>()
   if run.first().gate != 0 { doubts.push(:missed_start) }
