@@ -14,7 +14,7 @@
 3. Section times add up exactly to the total, in ticks.
 4. A missed gate is left blank. No time is ever made up.
 5. A doubtful run never sets a personal best, and a best is never lost or made slower.
-6. No beam break vanishes: each is in a run or is listed as discarded.
+6. No beam break vanishes: each is in a run or is listed as discarded, just once. None is made up.
 7. No time is shown or saved unless the old reader finds the same raw ticks.
 8. Each row of the start list names one run or is listed as having none, and names keep the list's
    order.

@@ -20,6 +20,17 @@ pub data Break { gate: Gate, tick: Tick, duration: BreakTicks }
 
 pub Break is csv.Csv
 
+// A dump's breaks are in order of time, and none is there twice.
+pub spec fn are_as_recorded(given: [Break]) -> Bool {
+  are_in_time_order(given) and every event: Break { given.count(other => other == event) <= 1 }
+}
+
+pub spec fn are_in_time_order(given: [Break]) -> Bool {
+  every i, later in given {
+    every j in 0..i { given[j].tick <= later.tick }
+  }
+}
+
 // Returns the first tick at which the beam is clear again.
 pub fn Break.end(self) -> Int { @tick + @duration }
 

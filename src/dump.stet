@@ -38,9 +38,14 @@ fn records_in(dump: [u8]) -> [u8] {
 }
 
 fn decode(dump: [u8]) -> List<Break> {
+  claim if succeeds { breaks.are_as_recorded(result) }
+
   records = records_in(dump)
   var found = List<Break>(), base = 0, latest = 0, clear_at = [0; max_gates]
   for index in 0..records.size / record_size {
+    invariant breaks.are_as_recorded(found)
+    invariant every event in found { event.tick <= latest and event.tick < clear_at[event.gate] }
+
     record = records[index * record_size..]
     low_ticks = Int(record[0]) | (Int(record[1]) << 8) | (Int(record[2]) << 16)
     duration_field = Int(record[3]) | (Int(record[4] & 0x0f) << 8)
@@ -82,6 +87,8 @@ pub fn read(dump: [u8]) -> List<Break> {
   claim if succeeds {
     last Legacy.read_events(dump) returned events and agree(result, events)
   }
+
+  claim if succeeds { breaks.are_as_recorded(result) }
 
   found = decode(dump)
   theirs = Legacy.read_events(dump) catch e { fail Disagreement.refused(e.message) }

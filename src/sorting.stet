@@ -34,6 +34,18 @@ pub fn sort(given: [Break], track: Track, speeds: Speeds) -> Sorting {
       != result.discards.any(discard => discard.event == event)
   }
 
+  // The discards are just the breaks that are in no run, in the order that they were given.
+  claim result.discards.map(discard => discard.event)
+    == given.filter(event => not result.runs.any(run => run.breaks.has(event)))
+
+  // So none is made up, and none is listed twice.
+  claim every discard in result.discards { given.has(discard.event) }
+  claim if breaks.are_as_recorded(given) {
+    every event: Break {
+      result.discards.count(discard => discard.event == event) <= 1
+    }
+  }
+
   timeline = Timeline(given)
   hand_breaks = Set.of(given.filter(event => hands.is_hand(event, timeline)))
   bodies = given.filter(event => not hand_breaks.has(event))
@@ -43,6 +55,9 @@ pub fn sort(given: [Break], track: Track, speeds: Speeds) -> Sorting {
   walks = Trails.find(open_to_walkers(bodies, sprinting), Motion.walk_back(track))
   others = bodies.filter(event => not walks.taken.has(event))
   sprints = Trails.find(others, sprinting)
+
+  // Without this step, the proof that runs have only recorded breaks needs a long search.
+  prove every event in sprints.taken { given.has(event) }
 
   discards = discard_rest(given, sprints.taken, hand_breaks, walks.taken)
   Sorting { runs: in_running_order(sprints, track), walks: walks.all, discards }
@@ -91,6 +106,7 @@ fn discard_rest(
   hand_breaks: Set<Break>,
   in_walks: Set<Break>,
 ) -> List<Discard> {
+  claim result.map(discard => discard.event) == given.filter(event => not in_runs.has(event))
   claim every event in given {
     result.any(discard => discard.event == event) != in_runs.has(event)
   }
