@@ -95,6 +95,14 @@ pub fn Motion.could_use(self, trail: [Break], other: Break) -> Bool {
 // further along, and otherwise before it.
 pub fn Motion.within_reach(self, timeline: Timeline, known: Break, gate: Gate) -> [Break] {
   claim every found in result { timeline.has(found) }
+  claim every other: Break {
+    if timeline.is_ordered()
+        and timeline.has(other)
+        and other.gate == gate
+        and @links(known, other) {
+      result.has(other)
+    }
+  }
 
   (fewest, most) = @track.travel_ticks(known.gate, gate, @speeds)
   if (gate - known.gate).sign() == @gait.direction {

@@ -3,7 +3,7 @@ import ./breaks { Break }
 import ./hands
 import ./motion { Motion }
 import ./runs { Run }
-import ./sorting { Sorting }
+import ./sorting { Discard, Reason, Sorting }
 import ./timeline { Timeline }
 import ./track { Metres, Speeds, Track, sprint_speeds }
 
@@ -99,36 +99,58 @@ fn could_replace(hand: Break, own: Break, run: Run, track: Track) -> Bool {
   hands.is_deep_as_body(hand, neighbour, track) and not is_starters_hand(hand, run, track)
 }
 
-// Every walker swings their hands, so only one at a gate that the run missed is looked at again. If
-// it fits the whole run, it would just fill that blank.
-fn is_in_question(hand: Break, run: Run, sprinting: Motion) -> Bool {
-  run.at(hand.gate) is none and not sprinting.could_use(run.breaks, hand)
+// Returns whether one of the run's breaks would make a run of two gates with `other`.
+pub spec fn makes_another_run(run: Run, other: Break, sprinting: Motion) -> Bool {
+  other.gate < sprinting.track.positions.size and any own in run.breaks {
+    own.gate < sprinting.track.positions.size and sprinting.links(own, other)
+  }
 }
 
-// Returns whether one of the run's breaks would make another run with a discarded one, which
-// needn't fit the rest of this run.
-fn fits_a_discard(
-  run: Run,
-  owners: Map<Break, Owner>,
-  bodies: Timeline,
-  sprinting: Motion,
-) -> Bool {
-  run.breaks.any(own => {
-    any gate in 0..sprinting.track.positions.size {
-      sprinting.within_reach(bodies, own, gate).any(other => match owners.get(other) {
-        none => sprinting.links(own, other)
-        some(:hand) => sprinting.links(own, other)
-          and hands.is_deep_as_body(other, own, sprinting.track)
-          and is_in_question(other, run, sprinting)
-        some(:run(_) | :walk(_)) => false
-      })
+fn discarded_as(reason: Reason, discards: [Discard]) -> Timeline {
+  claim result.is_ordered()
+  claim every discard in discards {
+    if discard.reason == reason { result.has(discard.event) }
+  }
+
+  events = discards.filter(discard => discard.reason == reason).map(discard => discard.event)
+  Timeline(events.sorted_by(event => event.tick))
+}
+
+// A stray can make a run with one of this run's breaks, and yet not fit the others.
+fn fits_a_stray(run: Run, strays: Timeline, sprinting: Motion) -> Bool {
+  proved require strays.is_ordered()
+  claim every stray: Break {
+    if strays.has(stray) and makes_another_run(run, stray, sprinting) { result }
+  }
+
+  for own in run.breaks {
+    for gate in 0..sprinting.track.positions.size {
+      nearby = sprinting.within_reach(strays, own, gate)
+      if nearby.any(stray => sprinting.links(own, stray)) { return true }
     }
-  })
+  }
+
+  false
 }
 
-// Says of each run whether it has a rival, or holds a break that could be another runner's or a
-// walker's.
-pub fn contested(sorted: Sorting, track: Track, speeds: Speeds) -> List<Bool> {
+// So can a body that was called a hand. But every walker swings their hands, so this only looks at
+// the gates that the run missed. A hand there that fits the whole run would just fill the blank.
+fn fits_a_hand(run: Run, called_hands: Timeline, sprinting: Motion) -> Bool {
+  any gate in 0..sprinting.track.positions.size {
+    run.at(gate) is none and run.breaks.any(own => {
+      sprinting.within_reach(called_hands, own, gate).any(hand => {
+        hands.could_be_body(hand)
+          and sprinting.links(own, hand)
+          and hands.is_deep_as_body(hand, own, sprinting.track)
+          and not sprinting.could_use(run.breaks, hand)
+      })
+    })
+  }
+}
+
+// Says of each run whether it has a rival, or holds a break that fits a walk or one of the other
+// runs.
+fn with_rivals(sorted: Sorting, track: Track, speeds: Speeds) -> List<Bool> {
   (sprinting, walking) = (Motion.sprint(track, speeds), Motion.walk_back(track))
   (owners, bodies) = (owners_in(sorted), bodies_in(sorted))
   var is_contested = sorted.runs.map(run => {
@@ -155,9 +177,31 @@ pub fn contested(sorted: Sorting, track: Track, speeds: Speeds) -> List<Bool> {
         some(:walk(_)) => if rival.duration <= longest_start { is_contested[index] = true }
       }
     }
-
-    is_contested[index] = is_contested[index] or fits_a_discard(run, owners, bodies, sprinting)
   }
 
   is_contested
+}
+
+// Says of each run whether it could have been matched another way.
+pub fn contested(sorted: Sorting, track: Track, speeds: Speeds) -> List<Bool> {
+  claim result.size == sorted.runs.size
+  claim every index, run in sorted.runs {
+    every discard in sorted.discards {
+      if discard.reason is :stray
+          and makes_another_run(run, discard.event, Motion.sprint(track, speeds)) {
+        result[index]
+      }
+    }
+  }
+
+  sprinting = Motion.sprint(track, speeds)
+  has_rival = with_rivals(sorted, track, speeds)
+  strays = discarded_as(:stray, sorted.discards)
+  called_hands = discarded_as(:hand, sorted.discards)
+  List.filled_by(sorted.runs.size, index => {
+    run = sorted.runs[index]
+    has_rival[index]
+      or fits_a_stray(run, strays, sprinting)
+      or fits_a_hand(run, called_hands, sprinting)
+  })
 }

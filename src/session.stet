@@ -1,6 +1,6 @@
 // A whole training session: each run with its athlete, and any reason to doubt it.
 import ./breaks { Break, max_duration, ticks_per_second }
-import ./motion
+import ./motion { Motion }
 import ./naming { Pairing }
 import ./rivals
 import ./runs { Run }
@@ -45,6 +45,15 @@ pub fn Session.new(given: [Break], starters: [Starter], track: Track, speeds: Sp
         and attempt.row is some(row)
         and naming.pair(starters, departures_in(sorting.sort(given, track, speeds), track))
           .has(Pairing { starter: row, run: index, is_sure: true }))
+  }
+
+  // A break that's said to fit no run makes no run with any break of a trusted one.
+  claim every attempt in result.attempts {
+    every discard in result.discards {
+      if attempt.doubts.is_empty() and discard.reason is :stray {
+        not rivals.makes_another_run(attempt.run, discard.event, Motion.sprint(track, speeds))
+      }
+    }
   }
 
   // However names are matched, a trusted one is within 5 s of its time. If the list has no times,
