@@ -2,6 +2,7 @@
 import server/scenarios {
   CommandResult, check_all_or_nothing, check_concurrent, read_file, run_command, write_file,
 }
+import ./drawn { Drawn, draw }
 import ./legacy { Legacy }
 
 const events = "gate,tick,duration\n0,50000,900\n1,68500,350\n2,80500,300\n"
@@ -156,5 +157,38 @@ test "whatever fails, the bests are the old ones or the new ones" with scenarios
     write_file("list", "athlete\nKeisha\n")
     write_file("bests", "{bests_header}Dane,0,20,3.1\n")
     check_all_or_nothing("{runs_command} --bests bests")
+  })
+}
+
+// Packs a drawn session with the C writer, and returns what the runs command prints for it.
+fn report_of(drawn: Drawn) -> Text {
+  rows = drawn.given.map(event => "{event.gate},{event.tick},{event.duration}\n")
+  write_file("rows", "gate,tick,duration\n{rows.join("")}")
+  starters = drawn.starters.map(starter => {
+    "{starter.athlete},{starter.start.map(start => report.minutes_and_seconds(start)) else ""}\n"
+  })
+
+  write_file("list", "athlete,start\n{starters.join("")}")
+  expect run_command("pack rows --out dump") == CommandResult {}
+  ran = run_command("runs dump --gates {drawn.metres.join(",")} --start-list list --bests bests")
+  expect ran.exit_code == 0 and ran.stderr == ""
+  ran.stdout
+}
+
+test "the saved bests are the quickest totals printed without a doubt" (seed: Int) with scenarios {
+  drawn = draw(seed)
+  scenarios.run(main, autostart: false, () => {
+    var quickest = Map<Text, Int>()
+    for shown in report.check_report(report_of(drawn), drawn).runs {
+      is_doubtful = shown.remarks.any(remark => remark.starts_with("doubtful"))
+      is_best = not is_doubtful and shown.total < (quickest.get(shown.name) else Int.max_value())
+      expect shown.remarks.any(remark => remark.starts_with("personal best")) == is_best
+      if is_best { quickest[shown.name] = shown.total }
+    }
+
+    text = read_file("bests") else panic("the bests should be saved")
+    saved = text.lines()[1..].map(line => line.split(',').list())
+    expect saved.map(cells => "{cells[0]}") == quickest.keys()
+    expect saved.map(cells => report.ticks_in(cells[3])) == quickest.values()
   })
 }
