@@ -56,3 +56,60 @@ test "when one athlete doesn't run, no sure name is wrong" (turns: List<(Gap, Bo
     expect not pairing.is_sure or runners[pairing.run] == pairing.starter
   }
 }
+
+fn is_near(starter: Starter, departure: Int) -> Bool {
+  starter.start is some(start) and (departure - start).abs() <= 50_000
+}
+
+// Returns each row and run that are sure of each other, as NOTES.md words it.
+fn sure_by_the_notes(starters: [Starter], departures: [Int]) -> List<(Int, Int)> {
+  // The two ends of the lists count as pins too.
+  var pins: List<(Int, Int)> = [(-1, -1)]
+  for row, starter in starters {
+    for run, departure in departures {
+      is_pin = is_near(starter, departure)
+        and departures.count(other => is_near(starter, other)) == 1
+        and starters.count(other => is_near(other, departure)) == 1
+      if is_pin { pins.push((row, run)) }
+    }
+  }
+
+  var sure = copy pins[1..]
+  pins.push((starters.size, departures.size))
+  for i in 1..pins.size {
+    (above, below) = (pins[i - 1], pins[i])
+    (rows, run_count) = (starters[above.0 + 1..below.0], below.1 - above.1 - 1)
+    if rows.size > run_count {
+      if rows[0].start is none { sure.retain(pin => pin != above) }
+      if rows[rows.size - 1].start is none { sure.retain(pin => pin != below) }
+    } else if rows.size == run_count {
+      stretch = List.filled_by(run_count, turn => (above.0 + 1 + turn, above.1 + 1 + turn))
+      times_agree = stretch.all(((row, run)) => {
+        starters[row].start is none or is_near(starters[row], departures[run])
+      })
+
+      if times_agree { sure.append(stretch) }
+    }
+  }
+
+  sure.sorted()
+}
+
+test "on every short list, the sure names are those that the notes give" {
+  // At each of these moments there may be a run, and a row with or without a time.
+  moments = [0, 40_000, 90_000, 140_001, 170_000, 400_000]
+  for world in 0..6.pow(moments.size) {
+    var starters = List<Starter>(), departures = List<Int>()
+    for place, tick in moments {
+      choice = world / 6.pow(place) % 6
+      if choice % 2 == 1 { departures.push(tick) }
+      if choice >= 2 {
+        starters.push(Starter { athlete: "A", start: if choice >= 4 { tick } else { none } })
+      }
+    }
+
+    sure = pair(starters, departures).filter(pairing => pairing.is_sure)
+    expect sure.map(pairing => (Int(pairing.starter), Int(pairing.run)))
+      == sure_by_the_notes(starters, departures)
+  }
+}
