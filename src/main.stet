@@ -11,6 +11,12 @@ import ./session { Session }
 import ./start_list { Starter }
 import ./track { MetresPerSecond, Speeds, Track, sprint_speeds }
 
+// No time is shown or saved unless a dump was read, which needs the old reader to agree.
+claim before io.write_stdout(_) { dump.read returned _ }
+claim before io.update(_, _) { dump.read returned _ }
+claim never uses Stdout except [io.write_stdout, cli.read, cli.report]
+claim never uses files except [io.read, io.read_text, io.update, pack]
+
 // Reads the memory dumps of sprint timing gates.
 type Command =
   | runs(dump: cli.File, Runs)    // print each athlete's section times, and what was discarded
