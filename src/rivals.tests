@@ -81,3 +81,21 @@ test "a sprinter's start that was given to a walk is a rival of the bystander's 
   walk = List.filled_by(3, passed => hit(3 - passed, 5000 * passed, 120))
   expect contested_in(walk + sprint(15_000) + [hit(0, 14_400, 300)]) == [true]
 }
+
+test "a walk's break is a rival if it's brief enough for a standing start" {
+  (lasting, is_rival) = each((150, true), (151, false))
+  walk = List.filled_by(4, passed => hit(3 - passed, 5000 * passed, lasting))
+  expect contested_in(walk + sprint(15_600)) == [is_rival]
+}
+
+test "on two gates, a start is kept but contested if it would make a walk with a stray" {
+  slow_start: List<Break> = [hit(0, 8000, 180), hit(1, 9850, 35)]
+  expect contested_in(slow_start + [hit(1, 0, 200)], "0,10") == [true]
+  expect contested_in(slow_start + [hit(1, 0, 300)], "0,10") == [false]
+}
+
+test "a bystander's hand is a rival if it's over half as long as the run's own break" {
+  given: List<Break> = [hit(0, 1000, 90), hit(1, 2850, 28), hit(1, 3300, 200)]
+  expect contested_in(given + [hit(1, 3100, 15)], "0,10") == [true]
+  expect contested_in(given + [hit(1, 3100, 14)], "0,10") == [false]
+}

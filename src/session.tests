@@ -1,4 +1,4 @@
-import ./samples { hit, in_time_order, sprint, thirty_metres, without_gate }
+import ./samples { hit, in_time_order, sprint, thirty_metres, track_of, without_gate }
 import ./track { sprint_speeds }
 
 fn session_of(given: [Break], names: [Str]) -> Session {
@@ -26,6 +26,12 @@ test "a start that may be someone else's is doubted, and a flying one isn't" {
   expect doubts_of(without_gate(sprint(1400), 0) + [hit(0, 0, 90)]) == [:odd_start]
   expect doubts_of(rest + [hit(0, 700, 32)]) == []
   expect doubts_of(sprint(0) + [hit(0, 400, 100)]) == [:contested]
+}
+
+test "an even pace after a slow first break is odd over 30 m, but not over more" {
+  run = Run([hit(0, 0, 100), hit(1, 4000, 30), hit(2, 8000, 30)])
+  expect has_odd_start(run, track_of("0,30,60"))
+  expect not has_odd_start(run, track_of("0,31,62"))
 }
 
 test "a run that ends with a break as long as a walker's is doubted" {
