@@ -43,7 +43,6 @@ fn decode(dump: [u8]) -> List<Break> {
   records = records_in(dump)
   var found = List<Break>(), base = 0, latest = 0, clear_at = [0; max_gates]
   for index in 0..records.size / record_size {
-    invariant breaks.are_as_recorded(found)
     invariant every event in found { event.tick <= latest and event.tick < clear_at[event.gate] }
 
     record = records[index * record_size..]

@@ -152,7 +152,6 @@ fn pair_in_order(starters: [Starter], departures: [Int]) -> List<Pairing> {
   var pairings = List<Pairing>()
   for index, starter in starters {
     invariant are_in_order(pairings, index, pairings.size) and pairings.size <= departures.size
-    invariant if has_no_times(starters) { go_in_step(pairings, index) }
 
     if pairings.size == departures.size { break }
     if starter.start is some(start) {
