@@ -7,6 +7,10 @@
   and not from measurements. Do they suit these gates and these athletes?
 - Should a run that missed one gate in the middle count for a personal best? Here it does, since
   its start and its finish were both timed.
+- Should a stray cast doubt on a run that every gate saw, if the other run that it makes would have
+  missed most gates? Here it does, which is safer but costs bests. In simulated 100 m sessions with
+  a bystander for every second run, 62% of runs raise no doubt about their breaks. It was 78% when
+  a discard had to fit the run as found.
 
 ## Rules that must always hold
 1. No beam break belongs to two runs.

@@ -24,7 +24,8 @@ That prints demo/report.txt. In this part of it, the gate at 20 m missed Dane:
 
 ## Commands
 - `runs DUMP --gates METRES --start-list FILE` prints the report.
-  - `--gates` has each gate's distance, from the first to the last.
+  - `--gates` has each gate's distance from the start line, first to last. Give a flying 10 m as
+    `30,40` and not `0,10`, so that a bystander at its first gate isn't taken for a standing start.
   - The start list is a CSV with an `athlete` column, and a row for each run, in running order. An
     optional `start` column has the time since the gates were switched on, such as `12:05`, to
     within 5 s. Without times, one run too many or too few puts every name in doubt.
@@ -40,23 +41,48 @@ The exit code is 1 for a damaged dump or a mistake in a file, 2 for a wrong opti
 can't be read or written, and 3 if the two readers disagree. Doubtful runs aren't errors.
 
 ## What's proved
+These hold of the session that's worked out, whenever the working finishes. They stop before it's
+laid out as text or saved as CSV, and they don't rule out a crash.
+
+Breaks and times:
 - No beam break belongs to two runs. Each is in a run or is discarded, and never both.
+- No discard is made up, or listed twice.
 - Every run passes its gates in order, and has only breaks that were read from the dump.
 - Section times add up exactly to the total, in ticks.
 - A gate at which a run has no break is left blank, and any other has the run's own break.
-- A run that's marked doubtful never sets a personal best, and a named run that isn't always counts.
-  Recording a session never loses a best or makes one slower.
-- A run that lacks its start or its finish is given a doubt.
+
+Names:
+- Each row of the start list names one run or is listed as having none, and never both. Names keep
+  the list's order.
+- A trusted run, which is one with no doubt, left within 5 s of any time in its row. If the list has
+  no times, a run is trusted only if there are as many rows as runs, and it has the row of its turn.
+
+Doubts and bests:
+- A run is doubted if its start, its finish or two gates were missed, if its first or last break is
+  too long, if its start was judged odd, if it was found to be contested, or if its name is missing
+  or a guess. No other run is doubted.
+- A break that's discarded as "fits no run" makes no run with any break of a trusted run, going by
+  the program's own test of a plausible section.
+- A doubted run never sets a personal best, and a trusted one always counts. Recording a session
+  never loses a best or makes one slower.
 
 ## What's checked on every call
-The old reader finds the same gates, ticks and durations. If it doesn't, no times are printed or
-saved.
+The old reader finds the same gates, ticks and durations. It's proved that the command prints no
+times and saves no bests until a dump has passed that check.
 
 ## What's only tested
-Unpacking a dump, the C code, laying out the report, and reading and saving the CSV files, even with
-a power cut or two commands at once.
+Unpacking a dump, the C code, and reading and saving the CSV files, even with a power cut or two
+commands at once.
 
-So is all of the judgement: what's a hand or a walker, which breaks make a run, whose run it is, and
-the other reasons for doubt. It's tested on simulated sessions (src/simulation.tests), and has never
-seen a real dump. If a gate misses a runner just as a bystander breaks it in the same way, nothing
-can tell them apart.
+The printed report is read back for over a thousand drawn sessions (src/report.tests). Its sections
+have to add up, its blanks have to be empty, its doubts have to be shown, and each break and each
+row has to appear once. Other drawn sessions go through the whole command, and the bests that it
+saves are compared with its report.
+
+The judgement is only tested too: what's a hand, a walker or a plausible section, which breaks make
+a run, which starts are odd, the other ways for a run to be contested, and which names are guesses
+on a list with times. It's tested on simulated sessions (src/simulation.tests), and has never seen a
+real dump. Two cases are known to give a wrong time with no doubt:
+- A gate misses a runner just as someone else breaks it in the same way.
+- A flying start is timed from a gate that's given as less than 5 m, and a bystander breaks it within
+  0.25 s of the sprinter. That can look just like a standing start with a swinging hand.
