@@ -25,8 +25,10 @@ pub data Attempt { run: Run, row: Size?, athlete: Text?, doubts: List<Doubt> }
 // `absent` has the starters for whom no run was found.
 pub data Session { attempts: List<Attempt>, absent: List<Starter>, discards: List<Discard> }
 
-// The breaks have to be in order of time, and at the track's gates.
+// The breaks have to be in order of time.
 pub fn Session.new(given: [Break], starters: [Starter], track: Track, speeds: Speeds) -> Session {
+  proved require every event in given { event.gate <= track.finish() }
+
   // Naming and doubting change no run and no discard.
   claim result.attempts.map(attempt => attempt.run) == sorting.sort(given, track, speeds).runs
   claim result.discards == sorting.sort(given, track, speeds).discards

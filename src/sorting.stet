@@ -18,8 +18,10 @@ pub data Discard { event: Break, reason: Reason }
 // The runs are in the order that they left the start, and the discards in order of time.
 pub data Sorting { runs: List<Run>, walks: List<List<Break>>, discards: List<Discard> }
 
-// The breaks have to be in order of time, and at the track's gates.
+// The breaks have to be in order of time.
 pub fn sort(given: [Break], track: Track, speeds: Speeds) -> Sorting {
+  require every event in given { event.gate <= track.finish() }
+
   // No beam break belongs to two runs.
   claim every event: Break { result.runs.count(run => run.breaks.has(event)) <= 1 }
 
