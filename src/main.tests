@@ -113,12 +113,17 @@ test "no best is saved for a guessed name, or if the old reader disagrees" with 
   })
 }
 
-// Checks that Ann's one run is shown with this total, but is contested and sets no best.
-fn expect_contested(gates: Str, rows: Str, total: Str) {
-  write_file("list", "athlete\nAnn\n")
+// Packs breaks that are given with spaces between them, and returns their report.
+fn report_on(gates: Str, rows: Str, list: Str) -> Text {
+  write_file("list", list)
   write_file("rows", "gate,tick,duration\n{rows.replace(" ", "\n")}\n")
   expect run_command("pack rows --out dump") == CommandResult {}
-  expect run_command("runs dump --gates {gates} --start-list list --bests bests").stdout
+  run_command("runs dump --gates {gates} --start-list list --bests bests").stdout
+}
+
+// Checks that Ann's one run is shown with this total, but is contested and sets no best.
+fn expect_contested(gates: Str, rows: Str, total: Str) {
+  expect report_on(gates, rows, "athlete\nAnn\n")
     .contains(" {total}\n  doubtful: its breaks could be matched another way\n\n")
   expect read_file("bests") == bests_header
 }
@@ -132,6 +137,16 @@ test "no best is saved if the finish makes another run with a discarded break" w
 test "no best is saved if a flying start was taken for a bystander's hand" with scenarios {
   scenarios.run(main, autostart: false, () => {
     expect_contested(each("30,40", "0,10"), "0,2526666,3822 0,2536617,385 1,2548984,337", "2.2318")
+  })
+}
+
+test "each flying sprint's best goes to the athlete who ran it" with scenarios {
+  scenarios.run(main, autostart: false, () => {
+    // Each leaves the start line on time, and takes about 8 s to reach the first gate.
+    rows = "0,175000,270 1,185500,270 0,285000,330 1,298000,330 0,380000,300 1,391500,300"
+    _ = report_on("60,70", rows, "athlete,start\nAnn,0:10\nBea,0:20\nCam,0:30\n")
+    expect read_file("bests")
+      == "{bests_header}Ann,60.00,70.00,1.0500\nBea,60.00,70.00,1.3000\nCam,60.00,70.00,1.1500\n"
   })
 }
 
