@@ -151,3 +151,48 @@ test "a bystander never changes a trusted time, if every gate saw the sprinter" 
     }
   }
 }
+
+// Checks that each run that's beyond doubt has its own athlete's name, and counts those runs. Rows
+// are named by number, and `runners` has the row that made each of the world's runs.
+fn count_well_named(world: World, starters: [Starter], runners: [Int]) -> Int {
+  found = Session(in_time_order(world.all), starters, world.track, sprint_speeds)
+  trusted = found.attempts.filter(attempt => attempt.doubts.is_empty())
+  for attempt in trusted {
+    turn = world.runs.find_where(run => run.has(attempt.run.first())) else panic("someone ran it")
+    expect attempt.athlete == "{runners[turn]}"
+  }
+
+  trusted.size
+}
+
+// Twelve athletes are listed with a start time that's up to 4 s out, and some may not run.
+fn count_named_by_time(positions: Str, interval: F64, absence: F64, seed: Int) -> Int {
+  var world = World { track: track_of(positions), rng: random.new(seed) }
+  var starters = List<Starter>(), runners = List<Int>()
+  for row in 0..12 {
+    start = 10.0 + F64(row) * interval
+    starters.push(Starter { athlete: "{row}", start: ticks(start + world.between(-4.0, 4.0)) })
+    if world.rng.chance(absence) { continue }
+    world.add_sprint(start)
+    runners.push(row)
+  }
+
+  count_well_named(world, starters, runners)
+}
+
+const run_ups: List<Text> = ["0,10,20", "10,20,30", "30,40", "60,70", "100,110,120"]
+
+test "wherever the first gate stands, a start time names only its own athlete's run" (seed: Int) {
+  for positions in run_ups {
+    for interval in [10.0, 15.0, 30.0] {
+      for absence in [0.0, 0.2] { _ = count_named_by_time(positions, interval, absence, seed) }
+    }
+  }
+}
+
+test "wherever the first gate stands, most runs that left on time are trusted" {
+  positions = each(run_ups)
+  (interval, absence) = each((10.0, 0.0), (45.0, 0.2))
+  trusted = List.filled_by(50, seed => count_named_by_time(positions, interval, absence, seed))
+  expect F64(trusted.sum()) >= 0.85 * 600.0 * (1.0 - absence)
+}
