@@ -47,7 +47,9 @@
     Depth doesn't count within 0.25 s of a standing start, which is one before 5 m whose first
     section takes 0.4 s more than 12.5 m/s would
   - at a gate that the run missed, if it's that deep in another run, and doesn't just fill the blank.
-- A start time pins a name to a run if each is the only one within 5 s of the other. Between pins,
+- A start time fits a run that passes the first gate from 5 s before it to 5 s after, plus a second
+  for every 3 m of run-up. So a time that's noted at a flying sprint's first gate fits too.
+- A start time pins a name to a run if each is the only one that fits the other. Between pins,
   names go in order, and are guesses unless the numbers and any times agree. A pin is a guess too if
   the name beside it has no time and may lack a run.
 - A best is kept for each athlete and each pair of first and last distances. Case doesn't count in a

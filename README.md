@@ -27,8 +27,8 @@ That prints demo/report.txt. In this part of it, the gate at 20 m missed Dane:
   - `--gates` has each gate's distance from the start line, first to last. Give a flying 10 m as
     `30,40` and not `0,10`, so that a bystander at its first gate isn't taken for a standing start.
   - The start list is a CSV with an `athlete` column, and a row for each run, in running order. An
-    optional `start` column has the time since the gates were switched on, such as `12:05`, to
-    within 5 s. Without times, one run too many or too few puts every name in doubt.
+    optional `start` column has when the athlete left the start line, to within 5 s. It's the time
+    since the gates were switched on, such as `12:05`. Without times, one run too many or too few puts every name in doubt.
   - `--bests FILE` updates a CSV of personal bests, or makes one. Look over the names without it
     first, since a list in the wrong order can't be noticed.
   - `--min-speed` and `--max-speed` bound each section's speed, and are 3 and 12.5 m/s unless given.
@@ -54,8 +54,10 @@ Breaks and times:
 Names:
 - Each row of the start list names one run or is listed as having none, and never both. Names keep
   the list's order.
-- A trusted run, which is one with no doubt, left within 5 s of any time in its row. If the list has
-  no times, a run is trusted only if there are as many rows as runs, and it has the row of its turn.
+- A trusted run, which is one with no doubt, broke the first gate within 5 s of any time in its row.
+  It may be later by a second for every 3 m of run-up to that gate.
+- If the list has no times, a run is trusted only if there are as many rows as runs, and it has the
+  row of its turn.
 
 Doubts and bests:
 - A run is doubted if its start, its finish or two gates were missed, if its first or last break is

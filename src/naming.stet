@@ -2,6 +2,9 @@
 //
 // A start time pins its starter to a run, if each is the only one near the other. Between pins,
 // names go by order alone, so one run too many or too few could shift any of them.
+//
+// A departure is when a run passed the first gate. No gate sees a flying sprinter leave the start
+// line, so that may have been up to `run_up` ticks earlier.
 import ./breaks { ticks_per_second }
 import ./start_list { Starter }
 
@@ -26,8 +29,8 @@ spec fn go_in_step(pairings: [Pairing], count: Int) -> Bool {
 }
 
 // The 5 s are written out here, and not taken from `leeway`, so that a slip there is noticed.
-pub spec fn is_on_time(starter: Starter, departure: Int) -> Bool {
-  if starter.start is some(start) { -50_000 <= departure - start <= 50_000 } else { true }
+pub spec fn is_on_time(starter: Starter, departure: Int, run_up: Int) -> Bool {
+  if starter.start is some(start) { -50_000 <= departure - start <= 50_000 + run_up }
 }
 
 pub spec fn has_no_times(starters: [Starter]) -> Bool {
@@ -35,13 +38,13 @@ pub spec fn has_no_times(starters: [Starter]) -> Bool {
 }
 
 // The departures have to be in order. A starter or a run with no match is in no pairing.
-pub fn pair(starters: [Starter], departures: [Int]) -> List<Pairing> {
+pub fn pair(starters: [Starter], departures: [Int], run_up: Int) -> List<Pairing> {
   claim are_in_order(result, starters.size, departures.size)
 
   // A name is a guess if its time is wrong, or if there are no times and the numbers differ.
   claim every pairing in result {
     if pairing.is_sure {
-      is_on_time(starters[pairing.starter], departures[pairing.run])
+      is_on_time(starters[pairing.starter], departures[pairing.run], run_up)
     }
   }
 
@@ -52,14 +55,14 @@ pub fn pair(starters: [Starter], departures: [Int]) -> List<Pairing> {
   // Without times, the first name goes to the first run, and so on until either list ends.
   claim if has_no_times(starters) { go_in_step(result, min(starters.size, departures.size)) }
 
-  pins = find_pins(starters, departures)
+  pins = find_pins(starters, departures, run_up)
   var pairings = List<Pairing>(), first_starter = 0, first_run = 0
   for next in 0..pins.size + 1 {
     invariant first_starter <= starters.size and first_run <= departures.size
     invariant are_in_order(pairings, first_starter, first_run)
     invariant every pairing in pairings {
       if pairing.is_sure {
-        is_on_time(starters[pairing.starter], departures[pairing.run])
+        is_on_time(starters[pairing.starter], departures[pairing.run], run_up)
       }
     }
 
@@ -83,7 +86,7 @@ pub fn pair(starters: [Starter], departures: [Int]) -> List<Pairing> {
       pairings[pairings.size - 1].is_sure = false
     }
 
-    pairings.append(pair_in_order(waiting, left).map(found => Pairing {
+    pairings.append(pair_in_order(waiting, left, run_up).map(found => Pairing {
       ..found,
       starter: first_starter + found.starter,
       run: first_run + found.run,
@@ -103,36 +106,40 @@ pub fn pair(starters: [Starter], departures: [Int]) -> List<Pairing> {
   pairings
 }
 
-// Returns the range of positions in `sorted` that are within the leeway of `tick`.
-fn near(sorted: [Int], tick: Int) -> (Size, Size) {
+// Returns the range of positions in `sorted` that are within the leeway of a span of ticks.
+fn near(sorted: [Int], from: Int, to: Int) -> (Size, Size) {
   (
-    sorted.partition_point(other => other < tick - leeway),
-    sorted.partition_point(other => other <= tick + leeway),
+    sorted.partition_point(other => other < from - leeway),
+    sorted.partition_point(other => other <= to + leeway),
   )
 }
 
-fn find_pins(starters: [Starter], departures: [Int]) -> List<Pairing> {
+fn find_pins(starters: [Starter], departures: [Int], run_up: Int) -> List<Pairing> {
   claim every pin in result { pin.starter < starters.size and pin.run < departures.size }
-  claim every pin in result { is_on_time(starters[pin.starter], departures[pin.run]) }
+  claim every pin in result {
+    is_on_time(starters[pin.starter], departures[pin.run], run_up)
+  }
+
   claim if has_no_times(starters) { result.is_empty() }
 
   times = starters.filter_map(starter => starter.start.map(tick => Int(tick)))
   var pins = List<Pairing>()
   for index, starter in starters {
-    (run, runs_end) = near(departures, starter.start else continue)
+    start = starter.start else continue
+    (run, runs_end) = near(departures, start, start + run_up)
     if runs_end - run != 1 { continue }
-    (time, times_end) = near(times, departures[run])
+    (time, times_end) = near(times, departures[run] - run_up, departures[run])
     if times_end - time == 1 { pins.push(Pairing { starter: index, run, is_sure: true }) }
   }
 
   pins
 }
 
-fn pair_in_order(starters: [Starter], departures: [Int]) -> List<Pairing> {
+fn pair_in_order(starters: [Starter], departures: [Int], run_up: Int) -> List<Pairing> {
   claim are_in_order(result, starters.size, departures.size)
   claim every pairing in result {
     if pairing.is_sure {
-      is_on_time(starters[pairing.starter], departures[pairing.run])
+      is_on_time(starters[pairing.starter], departures[pairing.run], run_up)
     }
   }
 
@@ -142,7 +149,7 @@ fn pair_in_order(starters: [Starter], departures: [Int]) -> List<Pairing> {
   }
 
   is_sure = starters.size == departures.size and every turn, starter in starters {
-    if starter.start is some(start) { (departures[turn] - start).abs() <= leeway } else { true }
+    starter.start is not some(start) or -leeway <= departures[turn] - start <= leeway + run_up
   }
 
   if is_sure {
@@ -155,7 +162,7 @@ fn pair_in_order(starters: [Starter], departures: [Int]) -> List<Pairing> {
 
     if pairings.size == departures.size { break }
     if starter.start is some(start) {
-      (first, end) = near(departures, start)
+      (first, end) = near(departures, start, start + run_up)
       if first == end { continue }
     }
 

@@ -2,7 +2,7 @@
 fn names(rows: Str, seconds: [Int]) -> Text {
   starters = start_list.parse("athlete,start\n" + rows.replace(" ", "\n"))
   var found = List.filled<Text>(seconds.size, "-")
-  for pairing in pair(starters, seconds.map(second => second * 10_000)) {
+  for pairing in pair(starters, seconds.map(second => second * 10_000), 0) {
     mark = if pairing.is_sure { "" } else { "?" }
     found[pairing.run] = "{starters[pairing.starter].athlete}{mark}"
   }
@@ -52,24 +52,24 @@ test "when one athlete doesn't run, no sure name is wrong" (turns: List<(Gap, Bo
     }
   }
 
-  for pairing in pair(starters, departures) {
+  for pairing in pair(starters, departures, 0) {
     expect not pairing.is_sure or runners[pairing.run] == pairing.starter
   }
 }
 
-fn is_near(starter: Starter, departure: Int) -> Bool {
-  starter.start is some(start) and (departure - start).abs() <= 50_000
+fn is_near(starter: Starter, departure: Int, run_up: Int) -> Bool {
+  starter.start is some(start) and start - 50_000 <= departure <= start + run_up + 50_000
 }
 
 // Returns each row and run that are sure of each other, as NOTES.md words it.
-fn sure_by_the_notes(starters: [Starter], departures: [Int]) -> List<(Int, Int)> {
+fn sure_by_the_notes(starters: [Starter], departures: [Int], run_up: Int) -> List<(Int, Int)> {
   // The two ends of the lists count as pins too.
   var pins: List<(Int, Int)> = [(-1, -1)]
   for row, starter in starters {
     for run, departure in departures {
-      is_pin = is_near(starter, departure)
-        and departures.count(other => is_near(starter, other)) == 1
-        and starters.count(other => is_near(other, departure)) == 1
+      is_pin = is_near(starter, departure, run_up)
+        and departures.count(other => is_near(starter, other, run_up)) == 1
+        and starters.count(other => is_near(other, departure, run_up)) == 1
       if is_pin { pins.push((row, run)) }
     }
   }
@@ -85,7 +85,7 @@ fn sure_by_the_notes(starters: [Starter], departures: [Int]) -> List<(Int, Int)>
     } else if rows.size == run_count {
       stretch = List.filled_by(run_count, turn => (above.0 + 1 + turn, above.1 + 1 + turn))
       times_agree = stretch.all(((row, run)) => {
-        starters[row].start is none or is_near(starters[row], departures[run])
+        starters[row].start is none or is_near(starters[row], departures[run], run_up)
       })
 
       if times_agree { sure.append(stretch) }
@@ -96,6 +96,8 @@ fn sure_by_the_notes(starters: [Starter], departures: [Int]) -> List<(Int, Int)>
 }
 
 test "on every short list, the sure names are those that the notes give" {
+  run_up = each(0, 40_000)
+
   // At each of these moments there may be a run, and a row with or without a time.
   moments = [0, 40_000, 90_000, 140_001, 170_000, 400_000]
   for world in 0..6.pow(moments.size) {
@@ -108,8 +110,8 @@ test "on every short list, the sure names are those that the notes give" {
       }
     }
 
-    sure = pair(starters, departures).filter(pairing => pairing.is_sure)
+    sure = pair(starters, departures, run_up).filter(pairing => pairing.is_sure)
     expect sure.map(pairing => (Int(pairing.starter), Int(pairing.run)))
-      == sure_by_the_notes(starters, departures)
+      == sure_by_the_notes(starters, departures, run_up)
   }
 }

@@ -29,7 +29,7 @@ pub fn Run.total(self) -> Int {
   @last().tick - @first().tick
 }
 
-// Returns when the run left the start line. That's an estimate if the first gate missed it, so it's
+// Returns when the run passed the first gate. That's an estimate if the gate missed it, so it's
 // only for putting runs in order and naming them.
 pub fn Run.departure(self, track: Track) -> Int {
   (first, second) = (@breaks[0], @breaks[1])

@@ -45,7 +45,7 @@ pub fn Session.new(given: [Break], starters: [Starter], track: Track, speeds: Sp
         and not has_odd_start(attempt.run, track)
         and not rivals.contested(sorting.sort(given, track, speeds), track, speeds)[index]
         and attempt.row is some(row)
-        and naming.pair(starters, departures_in(sorting.sort(given, track, speeds), track))
+        and pairings_in(sorting.sort(given, track, speeds), starters, track)
           .has(Pairing { starter: row, run: index, is_sure: true }))
   }
 
@@ -58,12 +58,17 @@ pub fn Session.new(given: [Break], starters: [Starter], track: Track, speeds: Sp
     }
   }
 
-  // However names are matched, a trusted one is within 5 s of its time. If the list has no times,
-  // it has a row for each run, and this is the run's own.
+  // However names are matched, a trusted run's first break is within 5 s of its time, allowing for
+  // a run-up at 3 m/s. If the list has no times, it has a row for each run, and this is the run's
+  // own.
   claim every index, attempt in result.attempts {
     if attempt.doubts.is_empty() {
       attempt.row is some(row)
-        and naming.is_on_time(starters[row], attempt.run.departure(track))
+        and naming.is_on_time(
+          starters[row],
+          attempt.run.first().tick,
+          track.positions[0].units * 100 / 3,
+        )
         and if naming.has_no_times(starters) {
           row == index and starters.size == result.attempts.size
         }
@@ -87,7 +92,7 @@ pub fn Session.new(given: [Break], starters: [Starter], track: Track, speeds: Sp
 
   sorted = sorting.sort(given, track, speeds)
   is_contested = rivals.contested(sorted, track, speeds)
-  pairings = pairing_of_each(departures_in(sorted, track), starters)
+  pairings = pairing_of_each(sorted, starters, track)
   attempts = List.filled_by(sorted.runs.size, index => {
     (run, pairing) = (sorted.runs[index], pairings[index])
     is_name_sure = pairing?.is_sure == true
@@ -112,23 +117,23 @@ spec fn is_well_timed(run: Run, track: Track) -> Bool {
     and run.last().duration < 800
 }
 
-fn departures_in(sorted: Sorting, track: Track) -> List<Int> {
-  sorted.runs.map(run => run.departure(track))
+fn pairings_in(sorted: Sorting, starters: [Starter], track: Track) -> List<Pairing> {
+  naming.pair(starters, sorted.runs.map(run => run.departure(track)), track.longest_run_up())
 }
 
 // Returns an item for each run.
-fn pairing_of_each(departures: [Int], starters: [Starter]) -> List<Pairing?> {
-  claim result.size == departures.size
+fn pairing_of_each(sorted: Sorting, starters: [Starter], track: Track) -> List<Pairing?> {
+  claim result.size == sorted.runs.size
   claim every run, found in result {
     if found is some(pairing) {
-      pairing.run == run and naming.pair(starters, departures).has(pairing)
+      pairing.run == run and pairings_in(sorted, starters, track).has(pairing)
     }
   }
 
-  claim every pairing in naming.pair(starters, departures) { result[pairing.run] == pairing }
+  claim every pairing in pairings_in(sorted, starters, track) { result[pairing.run] == pairing }
 
-  var by_run = List.filled<Pairing?>(departures.size, none)
-  for pairing in naming.pair(starters, departures) { by_run[pairing.run] = pairing }
+  var by_run = List.filled<Pairing?>(sorted.runs.size, none)
+  for pairing in pairings_in(sorted, starters, track) { by_run[pairing.run] = pairing }
   by_run
 }
 

@@ -15,7 +15,7 @@ pub table Reason | description: Str {
 
 pub data Discard { event: Break, reason: Reason }
 
-// The runs are in the order that they left the start, and the discards in order of time.
+// The runs are in the order that they passed the first gate, and the discards in order of time.
 pub data Sorting { runs: List<Run>, walks: List<List<Break>>, discards: List<Discard> }
 
 // The breaks have to be in order of time.

@@ -53,6 +53,11 @@ pub fn Track.travel_ticks(self, from: Gate, to: Gate, speeds: Speeds) -> (Int, I
   (scaled.ceil_div(speeds.fastest.units), scaled / speeds.slowest.units)
 }
 
+// Returns the most ticks that a sprinter could take from the start line to the first gate.
+pub fn Track.longest_run_up(self) -> Int {
+  @positions[0].units * ticks_per_second / sprint_speeds.slowest.units
+}
+
 test "a track is 2 to 15 rising distances" {
   expect Track.read("0, 9.14,30.50")?.text() == "0,9.14,30.5"
   expect Track.read(each("", "0", "0,0", "10,5", "-1,5", "0,ten", "0,1.234", "0,10001")) is none
