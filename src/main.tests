@@ -150,6 +150,19 @@ test "each flying sprint's best goes to the athlete who ran it" with scenarios {
   })
 }
 
+test "no best is timed from or to the hand of a walker who hid the sprinter" with scenarios {
+  // Ann runs 4.2 s from tick 193500, and passes one gate while a walker is in its beam.
+  rows = each(
+    "2,10000,2500 1,101000,2500 0,192000,2500 0,196000,720 1,212000,350 2,224000,300 3,235500,280",
+    "0,193500,900 1,212000,350 2,224000,300 3,234500,2500 3,238200,720 2,325500,2500",
+  )
+  scenarios.run(main, autostart: false, () => {
+    printed = report_on("0,10,20,30", rows, "athlete\nAnn\n")
+    expect read_file("bests") == bests_header
+    expect printed.contains("  doubtful: ") and printed.contains("0.0720  hand\n")
+  })
+}
+
 test "an input that's named as the bests by mistake is left alone" with scenarios {
   with_dump(() => {
     write_file("list", "athlete\nKeisha\n")
