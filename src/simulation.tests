@@ -1,6 +1,6 @@
 // Makes up sessions from the way that bodies move, and compares what's found with what happened.
 import random { Rng }
-import ./breaks { Break }
+import ./breaks { Break, max_duration }
 import ./samples { in_time_order, track_of, without_gate }
 import ./session { Session }
 import ./start_list { Starter }
@@ -18,7 +18,7 @@ fn ticks(seconds: F64) -> Int {
 
 // Something `depth` metres deep passes a gate.
 fn World.pass(edit self, gate: Int, at: F64, depth: F64, speed: F64) -> Break {
-  event = Break { gate, tick: ticks(at), duration: ticks(depth / speed) }
+  event = Break { gate, tick: ticks(at), duration: min(ticks(depth / speed), max_duration) }
   @all.push(event)
   event
 }
@@ -195,4 +195,77 @@ test "wherever the first gate stands, most runs that left on time are trusted" {
   (interval, absence) = each((10.0, 0.0), (45.0, 0.2))
   trusted = List.filled_by(50, seed => count_named_by_time(positions, interval, absence, seed))
   expect F64(trusted.sum()) >= 0.85 * 600.0 * (1.0 - absence)
+}
+
+// Someone walks back through these gates, with a hand swinging ahead and another behind. They pass
+// `gate` at the time `at`. Returns the breaks that their hands make.
+fn World.add_swinging_walk(edit self, gates: [Int], gate: Int, at: F64) -> List<Break> {
+  speed = @between(0.6, 2.2)
+  depth = @between(0.2, 0.32)
+  var swings = List<Break>()
+  for passed in gates {
+    now = at + (@metres(gate) - @metres(passed)) / speed
+    _ = @pass(passed, now, depth, speed)
+    for offset in [-@between(0.1, 0.35), depth + @between(0.02, 0.25)] {
+      swings.push(@pass(passed, now + offset / speed, 0.08, speed))
+    }
+  }
+
+  swings
+}
+
+// Breaks that overlap at a gate are recorded as one.
+fn World.recorded(self) -> List<Break> {
+  var kept = List<Break>()
+  for event in in_time_order(@all) {
+    if kept.find_last_where(other => other.gate == event.gate and event.tick < other.end())
+        is some(i) {
+      kept[i].duration = (event.end() - kept[i].tick).clamp(kept[i].duration, max_duration)
+    } else {
+      kept.push(event)
+    }
+  }
+
+  kept
+}
+
+const walked_tracks: List<Text> = ["0,10", "0,40", "30,40", "0,30,60", "0,10,20,30"]
+
+test "whatever their pace, a walker's hands are discarded as hands" (seed: Int) {
+  for positions in walked_tracks {
+    var world = World { track: track_of(positions), rng: random.new(seed) }
+    swings = world.add_swinging_walk(List.filled_by(world.track.positions.size, i => i), 0, 200.0)
+    found = Session(world.recorded(), [], world.track, sprint_speeds)
+    hands = found.discards.filter(discard => discard.reason is :hand)
+    expect hands.map(discard => discard.event) == in_time_order(swings)
+  }
+}
+
+test "a walker who meets a sprinter at a gate never changes a trusted time" (seed: Int) {
+  var rng = random.new(seed)
+  for positions in walked_tracks {
+    for _ in 0..10 {
+      var world = World { track: track_of(positions), rng: random.new(rng.below(1 << 32)) }
+      world.add_sprint(200.0)
+      truth = world.runs[0]
+      if truth.size < world.track.positions.size { continue }
+      met = truth[rng.below(truth.size)]
+
+      // Past the first gate, they may only cross the lane.
+      is_crossing = met.gate > 0 and rng.chance(0.5)
+      gates =
+        truth.map(event => Int(event.gate)).filter(gate => gate == met.gate or not is_crossing)
+      _ = world.add_swinging_walk(
+        gates,
+        met.gate,
+        F64(met.tick) / 10_000.0 + world.between(-0.6, 0.3),
+      )
+
+      starter = Starter { athlete: "Ann", start: none }
+      found = Session(world.recorded(), [starter], world.track, sprint_speeds)
+      for attempt in found.attempts.filter(attempt => attempt.doubts.is_empty()) {
+        for event in attempt.run.breaks { expect event.tick == truth[event.gate].tick }
+      }
+    }
+  }
 }
