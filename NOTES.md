@@ -26,8 +26,9 @@
 ## Other rules
 - There's one lane, and athletes start one at a time. Several may be on the track at once.
 - A time runs from the moment that a body first breaks a beam.
-- A break under 12 ms is a hand. So is one of up to 60 ms within arm's reach of one twice as long,
-  which leaves a blank for a sprinter who passes a gate right beside a walker.
+- A break under 12 ms is a hand. So is one within arm's reach of one twice as long, which leaves a
+  blank for a sprinter who passes a gate right beside a walker. At the first gate, it also has to
+  last 60 ms or less, or be beside a walk back and under 10 cm deep at the walk's speed.
 - A walk back passes two or more gates at 0.5 to 3 m/s, with similar breaks of 80 ms or more.
 - A run passes two or more gates. Each section is from 0.6 to 3 times as fast as the one before, and
   each break after the first is brief enough to be a body at that speed.
@@ -40,6 +41,7 @@
     fast as its second after a slow first break
   - another break fits it too, or one of its own fits another run or a walk. That includes a run of
     just two gates, made with a break that "fits no run"
+  - one of its breaks is within arm's reach of a longer one, so it may be that body's hand
   - its name is a guess.
 - A walk's break of up to 150 ms can be such a break, since it may be a sprinter's start.
 - So can a hand of 12 ms or more:

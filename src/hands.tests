@@ -1,6 +1,6 @@
 // Says which of one gate's breaks are hands. Each is given as its tick and duration.
-fn hands_among(given: [(Int, Int)]) -> List<Bool> {
-  all = given.map(((tick, duration)) => Break { gate: 0, tick, duration })
+fn hands_among(given: [(Int, Int)], gate: Int = 0) -> List<Bool> {
+  all = given.map(((tick, duration)) => Break { gate, tick, duration })
   timeline = Timeline(all)
   all.map(found => is_hand(found, timeline))
 }
@@ -25,4 +25,8 @@ test "two sprinters close together are both bodies" {
 
 test "a starter beside someone who stands in the beam is a body" {
   expect hands_among([(0, 4095), (4500, 900)]) == [false, false]
+}
+
+test "past the first gate, a hand can be as slow as a standing start" {
+  expect hands_among([(0, 4095), (4500, 900)], gate: 1) == [false, true]
 }

@@ -148,14 +148,16 @@ fn fits_a_hand(run: Run, called_hands: Timeline, sprinting: Motion) -> Bool {
   }
 }
 
-// Says of each run whether it has a rival, or holds a break that fits a walk or one of the other
-// runs.
+// Says of each run whether it has a rival, or holds a break that could be a hand, or that fits a
+// walk or one of the other runs.
 fn with_rivals(sorted: Sorting, track: Track, speeds: Speeds) -> List<Bool> {
   (sprinting, walking) = (Motion.sprint(track, speeds), Motion.walk_back(track))
   (owners, bodies) = (owners_in(sorted), bodies_in(sorted))
   var is_contested = sorted.runs.map(run => {
     run.breaks.any(own => {
-      motion.is_walkers_length(own) and fits_a_walk(own, sorted.walks, owners, bodies, walking)
+      hands.is_beside_longer(own, bodies)
+        or (motion.is_walkers_length(own)
+          and fits_a_walk(own, sorted.walks, owners, bodies, walking))
     })
   })
 

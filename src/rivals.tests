@@ -23,9 +23,27 @@ test "a run that took the start of the one behind is contested, and so is that o
 
 test "a slow walker at the start line is a rival only if the two breaks are alike" {
   walk = walk_back(0)
-  expect contested_in(walk + sprint(24_600)) == [false]
-  slow_start = without_gate(sprint(24_600), 0) + [hit(0, 24_600, 180)]
+  expect contested_in(walk + sprint(24_601)) == [false]
+  slow_start = without_gate(sprint(24_601), 0) + [hit(0, 24_601, 180)]
   expect contested_in(walk + slow_start) == [true]
+}
+
+test "a run is contested if one of its breaks is within arm's reach of a longer one" {
+  expect contested_in(walk_back(0) + sprint(each(23_510, 24_600))) == [true]
+  expect contested_in(walk_back(0) + sprint(each(23_509, 24_601))) == [false]
+
+  // The sprinter overlaps a stroller's hand, which makes it look as deep as a body.
+  given: List<Break> = [
+    hit(1, 0, 301),
+    hit(0, 11_043, 125),
+    hit(0, 11_309, 301),
+    hit(1, 12_425, 41),
+  ]
+  expect contested_in(given, "30,40") == [true]
+
+  // At the finish, that makes a brisk walker's hand over half as long as their body.
+  brisk: List<Break> = [hit(0, 0, 26), hit(1, 891, 100), hit(1, 1097, 63), hit(0, 5901, 100)]
+  expect contested_in(brisk, "30,40") == [true]
 }
 
 test "a stray that doesn't fit a run is a rival if it makes another run with one of its breaks" {

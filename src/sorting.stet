@@ -49,13 +49,17 @@ pub fn sort(given: [Break], track: Track, speeds: Speeds) -> Sorting {
   }
 
   timeline = Timeline(given)
-  hand_breaks = Set.of(given.filter(event => hands.is_hand(event, timeline)))
+  var hand_breaks = Set.of(given.filter(event => hands.is_hand(event, timeline)))
   bodies = given.filter(event => not hand_breaks.has(event))
 
   // Walkers go first, so that one who crosses the start line isn't taken for a run's start.
   sprinting = Motion.sprint(track, speeds)
   walks = Trails.find(open_to_walkers(bodies, sprinting), Motion.walk_back(track))
-  others = bodies.filter(event => not walks.taken.has(event))
+  for walk in walks.all {
+    hand_breaks.extend(hands.at_end_of_walk(walk, timeline, track))
+  }
+
+  others = bodies.filter(event => not walks.taken.has(event) and not hand_breaks.has(event))
   sprints = Trails.find(others, sprinting)
 
   // Without this step, the proof that runs have only recorded breaks needs a long search.
