@@ -163,6 +163,17 @@ test "no best is timed from or to the hand of a walker who hid the sprinter" wit
   })
 }
 
+test "an athlete who eases off doesn't stand in for one who is absent" with scenarios {
+  scenarios.run(main, autostart: false, () => {
+    // Ann jogs the last 40 m, Bea runs, and Cam has gone home.
+    ann = "0,100000,900 1,142000,280 2,175000,280 3,220000,650 4,275000,700"
+    bea = "0,400000,900 1,442000,280 2,475000,280 3,497500,280 4,520500,290"
+    printed = report_on("0,30,60,80,100", "{ann} {bea}", "athlete\nAnn\nBea\nCam\n")
+    expect read_file("bests") == bests_header
+    expect printed.contains(" 12.0500\n  doubtful: the start list doesn't match the runs here\n")
+  })
+}
+
 test "an input that's named as the bests by mistake is left alone" with scenarios {
   with_dump(() => {
     write_file("list", "athlete\nKeisha\n")
