@@ -24,13 +24,15 @@ fn World.pass(edit self, gate: Int, at: F64, depth: F64, speed: F64) -> Break {
 }
 
 // The athlete sets off half a metre behind the line, and closes on their top speed exponentially.
-fn World.add_sprint(edit self, start: F64) {
+// From `eases_at` metres on, they drop to a jog in the same way.
+fn World.add_sprint(edit self, start: F64, eases_at: F64 = F64.infinity()) {
   top_speed = @between(6.0, 11.0)
   depth = @between(0.2, 0.32)
   var now = start, position = -0.5, speed = 0.0, run = List<Break>()
   for gate in 0..@track.positions.size {
     while position < @metres(gate) {
-      speed += (top_speed - speed) * 0.002
+      wanted = if position < eases_at { top_speed } else { 0.3 * top_speed + 1.3 }
+      speed += (wanted - speed) * 0.002
       position += speed * 0.002
       now += 0.002
     }
@@ -195,6 +197,29 @@ test "wherever the first gate stands, most runs that left on time are trusted" {
   (interval, absence) = each((10.0, 0.0), (45.0, 0.2))
   trusted = List.filled_by(50, seed => count_named_by_time(positions, interval, absence, seed))
   expect F64(trusted.sum()) >= 0.85 * 600.0 * (1.0 - absence)
+}
+
+test "a trusted name is right if some athletes ease off and others are absent" (seed: Int) {
+  for positions in ["0,10,20,30", "0,30,60,80,100", "0,10,20,30,40,50,60", "30,40,50,60"] {
+    for share_timed in [0.0, 0.3] {
+      var world = World { track: track_of(positions), rng: random.new(seed) }
+      var starters = List<Starter>(), runners = List<Int>()
+      for row in 0..8 {
+        start = 10.0 + F64(row) * 30.0
+        is_timed = world.rng.chance(share_timed)
+        starters.push(Starter {
+          athlete: "{row}",
+          start: if is_timed { ticks(start) } else { none },
+        })
+
+        if world.rng.chance(0.15) { continue }
+        world.add_sprint(start, world.between(0.0, 2.0 * world.metres(world.track.finish())))
+        runners.push(row)
+      }
+
+      _ = count_well_named(world, starters, runners)
+    }
+  }
 }
 
 // Someone walks back through these gates, with a hand swinging ahead and another behind. They pass
