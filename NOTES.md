@@ -54,6 +54,8 @@
 - A start time pins a name to a run if each is the only one that fits the other. Between pins,
   names go in order, and are guesses unless the numbers and any times agree. A pin is a guess too if
   the name beside it has no time and may lack a run.
+- An athlete who slows sharply is shown as two runs. So the numbers never agree where they include a
+  run that shares no gate with another, and began within a second of it for each metre of track.
 - A best is kept for each athlete and each pair of first and last distances. Case doesn't count in a
   name, and a tie leaves the best as it was.
 - A damaged dump is refused whole. So is one with a gate that `--gates` doesn't place, and a file of

@@ -3,13 +3,17 @@
 // A start time pins its starter to a run, if each is the only one near the other. Between pins,
 // names go by order alone, so one run too many or too few could shift any of them.
 //
-// A departure is when a run passed the first gate. No gate sees a flying sprinter leave the start
-// line, so that may have been up to `run_up` ticks earlier.
+// No gate sees a flying sprinter leave the start line, so that may have been up to `run_up` ticks
+// before they passed the first gate.
 import ./breaks { ticks_per_second }
 import ./start_list { Starter }
 
 // A start time is noted by hand, so a run can leave this long before or after it.
 const leeway = 5 * ticks_per_second
+
+// `tick` is when a run passed the first gate. A run is separate unless it may be part of
+// another.
+pub data Departure { tick: Int, is_separate: Bool }
 
 // Each of `starter` and `run` is a position in its list.
 pub data Pairing { starter: Size, run: Size, is_sure: Bool }
@@ -37,19 +41,23 @@ pub spec fn has_no_times(starters: [Starter]) -> Bool {
   every starter in starters { starter.start is none }
 }
 
+fn numbers_agree(starters: [Starter], departures: [Departure]) -> Bool {
+  starters.size == departures.size and departures.all(departure => departure.is_separate)
+}
+
 // The departures have to be in order. A starter or a run with no match is in no pairing.
-pub fn pair(starters: [Starter], departures: [Int], run_up: Int) -> List<Pairing> {
+pub fn pair(starters: [Starter], departures: [Departure], run_up: Int) -> List<Pairing> {
   claim are_in_order(result, starters.size, departures.size)
 
-  // A name is a guess if its time is wrong, or if there are no times and the numbers differ.
+  // A name is a guess if its time is wrong, or if there are no times and the numbers may differ.
   claim every pairing in result {
     if pairing.is_sure {
-      is_on_time(starters[pairing.starter], departures[pairing.run], run_up)
+      is_on_time(starters[pairing.starter], departures[pairing.run].tick, run_up)
     }
   }
 
   claim if has_no_times(starters) {
-    every pairing in result { pairing.is_sure == (starters.size == departures.size) }
+    every pairing in result { pairing.is_sure == numbers_agree(starters, departures) }
   }
 
   // Without times, the first name goes to the first run, and so on until either list ends.
@@ -62,7 +70,7 @@ pub fn pair(starters: [Starter], departures: [Int], run_up: Int) -> List<Pairing
     invariant are_in_order(pairings, first_starter, first_run)
     invariant every pairing in pairings {
       if pairing.is_sure {
-        is_on_time(starters[pairing.starter], departures[pairing.run], run_up)
+        is_on_time(starters[pairing.starter], departures[pairing.run].tick, run_up)
       }
     }
 
@@ -72,7 +80,7 @@ pub fn pair(starters: [Starter], departures: [Int], run_up: Int) -> List<Pairing
 
     invariant if has_no_times(starters) and next > 0 {
       go_in_step(pairings, min(starters.size, departures.size))
-        and every pairing in pairings { pairing.is_sure == (starters.size == departures.size) }
+        and every pairing in pairings { pairing.is_sure == numbers_agree(starters, departures) }
     }
 
     pin = pins.get(next)
@@ -114,42 +122,44 @@ fn near(sorted: [Int], from: Int, to: Int) -> (Size, Size) {
   )
 }
 
-fn find_pins(starters: [Starter], departures: [Int], run_up: Int) -> List<Pairing> {
+fn find_pins(starters: [Starter], departures: [Departure], run_up: Int) -> List<Pairing> {
   claim every pin in result { pin.starter < starters.size and pin.run < departures.size }
   claim every pin in result {
-    is_on_time(starters[pin.starter], departures[pin.run], run_up)
+    is_on_time(starters[pin.starter], departures[pin.run].tick, run_up)
   }
 
   claim if has_no_times(starters) { result.is_empty() }
 
   times = starters.filter_map(starter => starter.start.map(tick => Int(tick)))
+  ticks = departures.map(departure => departure.tick)
   var pins = List<Pairing>()
   for index, starter in starters {
     start = starter.start else continue
-    (run, runs_end) = near(departures, start, start + run_up)
+    (run, runs_end) = near(ticks, start, start + run_up)
     if runs_end - run != 1 { continue }
-    (time, times_end) = near(times, departures[run] - run_up, departures[run])
+    (time, times_end) = near(times, ticks[run] - run_up, ticks[run])
     if times_end - time == 1 { pins.push(Pairing { starter: index, run, is_sure: true }) }
   }
 
   pins
 }
 
-fn pair_in_order(starters: [Starter], departures: [Int], run_up: Int) -> List<Pairing> {
+fn pair_in_order(starters: [Starter], departures: [Departure], run_up: Int) -> List<Pairing> {
   claim are_in_order(result, starters.size, departures.size)
   claim every pairing in result {
     if pairing.is_sure {
-      is_on_time(starters[pairing.starter], departures[pairing.run], run_up)
+      is_on_time(starters[pairing.starter], departures[pairing.run].tick, run_up)
     }
   }
 
   claim if has_no_times(starters) {
     go_in_step(result, min(starters.size, departures.size))
-      and every pairing in result { pairing.is_sure == (starters.size == departures.size) }
+      and every pairing in result { pairing.is_sure == numbers_agree(starters, departures) }
   }
 
-  is_sure = starters.size == departures.size and every turn, starter in starters {
-    starter.start is not some(start) or -leeway <= departures[turn] - start <= leeway + run_up
+  ticks = departures.map(departure => departure.tick)
+  is_sure = numbers_agree(starters, departures) and every turn, starter in starters {
+    starter.start is not some(start) or -leeway <= ticks[turn] - start <= leeway + run_up
   }
 
   if is_sure {
@@ -162,7 +172,7 @@ fn pair_in_order(starters: [Starter], departures: [Int], run_up: Int) -> List<Pa
 
     if pairings.size == departures.size { break }
     if starter.start is some(start) {
-      (first, end) = near(departures, start, start + run_up)
+      (first, end) = near(ticks, start, start + run_up)
       if first == end { continue }
     }
 

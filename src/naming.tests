@@ -1,8 +1,15 @@
+fn separate(ticks: [Int]) -> List<Departure> {
+  ticks.map(tick => Departure { tick, is_separate: true })
+}
+
 // Names each run, given its departure in seconds. A ? marks a guess, and a - a run with no name.
-fn names(rows: Str, seconds: [Int]) -> Text {
+// The run that left at `part` may be part of another.
+fn names(rows: Str, seconds: [Int], part: Int? = none) -> Text {
+  departures =
+    seconds.map(second => Departure { tick: second * 10_000, is_separate: part != second })
   starters = start_list.parse("athlete,start\n" + rows.replace(" ", "\n"))
   var found = List.filled<Text>(seconds.size, "-")
-  for pairing in pair(starters, seconds.map(second => second * 10_000), 0) {
+  for pairing in pair(starters, departures, 0) {
     mark = if pairing.is_sure { "" } else { "?" }
     found[pairing.run] = "{starters[pairing.starter].athlete}{mark}"
   }
@@ -39,6 +46,11 @@ test "a time that fits no run leaves its neighbours unsure" {
   expect names("A,0:20 B,", [10]) == "B?"
 }
 
+test "a run that may be part of another leaves names unsure as far as the nearest pins" {
+  expect names("A, B, C,", [10, 20, 70], part: 20) == "A? B? C?"
+  expect names("A, B, C,1:10 D,", [10, 20, 70, 100], part: 20) == "A? B? C D"
+}
+
 type Gap = Int where 1 <= it <= 15
 
 test "when one athlete doesn't run, no sure name is wrong" (turns: List<(Gap, Bool)>, skips: u8) {
@@ -52,7 +64,7 @@ test "when one athlete doesn't run, no sure name is wrong" (turns: List<(Gap, Bo
     }
   }
 
-  for pairing in pair(starters, departures, 0) {
+  for pairing in pair(starters, separate(departures), 0) {
     expect not pairing.is_sure or runners[pairing.run] == pairing.starter
   }
 }
@@ -110,7 +122,7 @@ test "on every short list, the sure names are those that the notes give" {
       }
     }
 
-    sure = pair(starters, departures, run_up).filter(pairing => pairing.is_sure)
+    sure = pair(starters, separate(departures), run_up).filter(pairing => pairing.is_sure)
     expect sure.map(pairing => (Int(pairing.starter), Int(pairing.run)))
       == sure_by_the_notes(starters, departures, run_up)
   }

@@ -20,6 +20,7 @@ pub fn Run.new(given: [Break]) -> Run {
 
 pub fn Run.first(self) -> Break { @breaks[0] }
 pub fn Run.last(self) -> Break { @breaks[@breaks.size - 1] }
+pub fn Run.gates(self) -> List<Gate> { @breaks.map(event => event.gate) }
 pub fn Run.at(self, gate: Gate) -> Break? { @breaks.first_where(event => event.gate == gate) }
 
 // Returns the ticks from the first gate that saw the run to the last.

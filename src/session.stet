@@ -1,7 +1,7 @@
 // A whole training session: each run with its athlete, and any reason to doubt it.
 import ./breaks { Break, max_duration, ticks_per_second }
 import ./motion { Motion }
-import ./naming { Pairing }
+import ./naming { Departure, Pairing }
 import ./rivals
 import ./runs { Run }
 import ./sorting { Discard, Sorting }
@@ -118,7 +118,24 @@ spec fn is_well_timed(run: Run, track: Track) -> Bool {
 }
 
 fn pairings_in(sorted: Sorting, starters: [Starter], track: Track) -> List<Pairing> {
-  naming.pair(starters, sorted.runs.map(run => run.departure(track)), track.longest_run_up())
+  naming.pair(starters, departures_of(sorted.runs, track), track.longest_run_up())
+}
+
+// An athlete who slows sharply is sorted into two runs, which have no gate in common. Those begin
+// within the time that the track takes at 1 m/s, even after a fall.
+fn departures_of(found: [Run], track: Track) -> List<Departure> {
+  span = track.centimetres(0, track.finish()) * ticks_per_second / 100
+  by_gates = found.sorted_by(run => run.first().tick).group_by(run => run.gates())
+  found.map(run => {
+    may_be_part = by_gates.any((gates, others) => {
+      next = others.partition_point(other => other.first().tick < run.first().tick - span)
+      not run.breaks.any(event => gates.has(event.gate))
+        and others.get(next) is some(other)
+        and other.first().tick <= run.first().tick + span
+    })
+
+    Departure { tick: run.departure(track), is_separate: not may_be_part }
+  })
 }
 
 // Returns an item for each run.

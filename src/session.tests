@@ -47,3 +47,9 @@ test "a starter with no run, and a run with no starter, are both kept" {
   expect session_of(sprint(0), []).attempts
     == [Attempt { run: Run(sprint(0)), row: none, athlete: none, doubts: [:unsure_name] }]
 }
+
+test "two partial runs leave the other names sure if they share a gate, or are far apart" {
+  (first_gate, start, is_sure) = each((1, 50_000, true), (2, 56_950, false), (2, 56_951, true))
+  given = sprint(0) + sprint(30_000)[..2] + sprint(start)[first_gate..]
+  expect session_of(given, ["Keisha", "Dane", "Ann"]).attempts[0].doubts.is_empty() == is_sure
+}

@@ -199,7 +199,7 @@ test "wherever the first gate stands, most runs that left on time are trusted" {
   expect F64(trusted.sum()) >= 0.85 * 600.0 * (1.0 - absence)
 }
 
-test "a trusted name is right if some athletes ease off and others are absent" (seed: Int) {
+fn check_names_with_easing(seed: Int) {
   for positions in ["0,10,20,30", "0,30,60,80,100", "0,10,20,30,40,50,60", "30,40,50,60"] {
     for share_timed in [0.0, 0.3] {
       var world = World { track: track_of(positions), rng: random.new(seed) }
@@ -220,6 +220,14 @@ test "a trusted name is right if some athletes ease off and others are absent" (
       _ = count_well_named(world, starters, runners)
     }
   }
+}
+
+test "a trusted name is right if some athletes ease off and others are absent" (seed: Int) {
+  check_names_with_easing(seed)
+}
+
+test "it's right too if one part of a run lies between the gates of the other" {
+  check_names_with_easing(-2067848601)
 }
 
 // Someone walks back through these gates, with a hand swinging ahead and another behind. They pass
