@@ -11,6 +11,13 @@
   missed most gates? Here it does, which is safer but costs bests. In simulated 100 m sessions with
   a bystander for every second run, 62% of runs raise no doubt about their breaks. It was 78% when
   a discard had to fit the run as found.
+- Should a best need more proof than it does? README.md lists what can still fool the program. It
+  would be fooled less if a best needed a start time in its row, or three gates, or if no start
+  could be beside a hand. Each of those would refuse many true bests, so none is asked for.
+- Is a flying sprint's start time noted at the start line, or at the first gate? Here either fits.
+  So with gates at 60 and 70 m, times pin names only if starts are about 20 s apart or more.
+- Should a start list with a column such as `Start time` be refused? Here any column but `athlete`
+  and `start` is ignored, so that list is read as having no times.
 
 ## Rules that must always hold
 1. No beam break belongs to two runs.

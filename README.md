@@ -28,7 +28,8 @@ That prints demo/report.txt. In this part of it, the gate at 20 m missed Dane:
     `30,40` and not `0,10`, so that a bystander at its first gate isn't taken for a standing start.
   - The start list is a CSV with an `athlete` column, and a row for each run, in running order. An
     optional `start` column has when the athlete left the start line, to within 5 s. It's the time
-    since the gates were switched on, such as `12:05`. Without times, one run too many or too few puts every name in doubt.
+    since the gates were switched on, such as `12:05`. Without times, one run too many or too few
+    puts every name in doubt.
   - `--bests FILE` updates a CSV of personal bests, or makes one. Look over the names without it
     first, since a list in the wrong order can't be noticed.
   - `--min-speed` and `--max-speed` bound each section's speed, and are 3 and 12.5 m/s unless given.
@@ -56,8 +57,8 @@ Names:
   the list's order.
 - A trusted run, which is one with no doubt, broke the first gate within 5 s of any time in its row.
   It may be later by a second for every 3 m of run-up to that gate.
-- If the list has no times, a run is trusted only if there are as many rows as runs, and it has the
-  row of its turn.
+- If the list has no times, a run is trusted only if there are as many rows as runs were found, and
+  it has the row of its turn.
 
 Doubts and bests:
 - A run is doubted if its start, its finish or two gates were missed, if its first or last break is
@@ -66,7 +67,8 @@ Doubts and bests:
 - A break that's discarded as "fits no run" makes no run with any break of a trusted run, going by
   the program's own test of a plausible section.
 - A doubted run never sets a personal best, and a trusted one always counts. Recording a session
-  never loses a best or makes one slower.
+  never loses a best or makes one slower. Finding the best for the right athlete and distance is
+  only tested.
 
 ## What's checked on every call
 The old reader finds the same gates, ticks and durations. It's proved that the command prints no
@@ -82,9 +84,18 @@ row has to appear once. Other drawn sessions go through the whole command, and t
 saves are compared with its report.
 
 The judgement is only tested too: what's a hand, a walker or a plausible section, which breaks make
-a run, which starts are odd, the other ways for a run to be contested, and which names are guesses
-on a list with times. It's tested on simulated sessions (src/simulation.tests), and has never seen a
-real dump. Two cases are known to give a wrong time with no doubt:
-- A gate misses a runner just as someone else breaks it in the same way.
-- A flying start is timed from a gate that's given as less than 5 m, and a bystander breaks it within
-  0.25 s of the sprinter. That can look just like a standing start with a swinging hand.
+a run, which starts are odd, the other ways for a run to be contested, whether two runs may be one
+athlete's, and which names are guesses on a list with times. It's tested on simulated sessions
+(src/simulation.tests), and has never seen a real dump.
+
+## What can still fool it
+These are known to give a wrong time or name with no doubt, and so a wrong best:
+- A gate misses a runner's body, and sees their hand or someone else at a plausible time. That can
+  be seconds away if the gates are far apart. A gate at 10 m narrows it at the start.
+- Someone is still in the first beam as the sprinter enters it. The gate records one break, so the
+  time is up to 0.4 s slow.
+- The first gate is given as less than 5 m, and a bystander breaks it within 0.25 s of a sprinter
+  who is through in 60 ms. That looks just like a standing start with a swinging hand.
+- Bystanders, or people who jog back at over 3 m/s, make a false run, and another run is lost or
+  never happens. The count is then right, but the names between them shift. This is mostly a risk
+  with two or three gates. Start times stop the shift, unless flying sprints are close together.
