@@ -1,24 +1,5 @@
 # Notes
 
-## Open questions
-- SPEC.md gives no dump format, and there was no real dump to look at. The format in
-  legacy/gatemem.h is our own. Does it match the gates?
-- The limits that tell hands, walkers and sprinters apart come from the size and speed of a body,
-  and not from measurements. Do they suit these gates and these athletes?
-- Should a run that missed one gate in the middle count for a personal best? Here it does, since
-  its start and its finish were both timed.
-- Should a stray cast doubt on a run that every gate saw, if the other run that it makes would have
-  missed most gates? Here it does, which is safer but costs bests. In simulated 100 m sessions with
-  a bystander for every second run, 62% of runs raise no doubt about their breaks. It was 78% when
-  a discard had to fit the run as found.
-- Should a best need more proof than it does? README.md lists what can still fool the program. It
-  would be fooled less if a best needed a start time in its row, or three gates, or if no start
-  could be beside a hand. Each of those would refuse many true bests, so none is asked for.
-- Is a flying sprint's start time noted at the start line, or at the first gate? Here either fits.
-  So with gates at 60 and 70 m, times pin names only if starts are about 20 s apart or more.
-- Should a start list with a column such as `Start time` be refused? Here any column but `athlete`
-  and `start` is ignored, so that list is read as having no times.
-
 ## Rules that must always hold
 1. No beam break belongs to two runs.
 2. Every run passes its gates in order.
@@ -57,7 +38,8 @@
     section takes 0.4 s more than 12.5 m/s would
   - at a gate that the run missed, if it's that deep in another run, and doesn't just fill the blank.
 - A start time fits a run that passes the first gate from 5 s before it to 5 s after, plus a second
-  for every 3 m of run-up. So a time that's noted at a flying sprint's first gate fits too.
+  for every 3 m of run-up. So a time that's noted at a flying sprint's first gate fits too. With
+  gates at 60 and 70 m, times then pin names only if starts are about 20 s apart or more.
 - A start time pins a name to a run if each is the only one that fits the other. Between pins,
   names go in order, and are guesses unless the numbers and any times agree. A pin is a guess too if
   the name beside it has no time and may lack a run.
@@ -65,5 +47,6 @@
   run that shares no gate with another, and began within a second of it for each metre of track.
 - A best is kept for each athlete and each pair of first and last distances. Case doesn't count in a
   name, and a tie leaves the best as it was.
+- A best needs neither a start time nor three gates, and its run may have missed one middle gate.
 - A damaged dump is refused whole. So is one with a gate that `--gates` doesn't place, and a file of
   bests with other columns or a repeated row.
