@@ -174,6 +174,54 @@ test "an athlete who eases off doesn't stand in for one who is absent" with scen
   })
 }
 
+// Checks what's printed and saved for one run of 4.1 s from 0 to 30 m, at 0:10.
+fn expect_outcome(list: Str, bests_before: Str, printed: CommandResult, bests_after: Str) {
+  rows = "gate,tick,duration\n0,100000,900\n1,118000,350\n2,130000,300\n3,141000,280\n"
+  scenarios.run(main, autostart: false, () => {
+    write_file("rows", rows)
+    write_file("list", list)
+    write_file("bests", bests_before)
+    expect run_command("pack rows --out dump") == CommandResult {}
+    expect run_command("runs dump --gates 0,10,20,30 --start-list list --bests bests") == printed
+    expect read_file("bests") == bests_after
+  })
+}
+
+// Returns that run's report.
+fn reported(athlete: Str, remark: Str = "") -> CommandResult {
+  stdout = """
+    Run 1 at 0:10: {athlete}
+       gate    tick  seconds   m/s
+        0 m  100000
+       10 m  118000   1.8000  5.56
+       20 m  130000   1.2000  8.33
+       30 m  141000   1.1000  9.09
+      total           4.1000
+    {remark}
+    Nothing was discarded.
+
+    """
+  CommandResult { stdout }
+}
+
+const first_best = "  personal best, the first over this distance\n"
+const anns_new_row = "Ann Lee,0.00,30.00,4.1000\n"
+
+test "start times under another heading are refused, and nothing is saved" with scenarios {
+  saved = "{bests_header}Bo,0,30,4.5\n"
+  problem = "line 2: the column \"Start time\" has a time, but start times belong under `start`"
+  expect_outcome("athlete,Start time\nBo,0:40\n", saved, refused(1, "list: {problem}"), saved)
+}
+
+test "other times may be kept beside a start column, even an empty one" with scenarios {
+  expect_outcome(
+    "athlete,start,800 m\nAnn Lee,,2:25\n",
+    bests_header,
+    reported("Ann Lee", first_best),
+    "{bests_header}{anns_new_row}",
+  )
+}
+
 test "an input that's named as the bests by mistake is left alone" with scenarios {
   with_dump(() => {
     write_file("list", "athlete\nKeisha\n")
