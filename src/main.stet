@@ -17,6 +17,10 @@ claim before io.update(_, _) { dump.read returned _ }
 claim never uses Stdout except [io.write_stdout, cli.read, cli.report]
 claim never uses files except [io.read, io.read_text, io.update, pack]
 
+// A refused start list gets no report, and leaves the file of bests as it was.
+claim before report.render(_, _, _) { start_list.parse returned _ }
+claim before io.update(_, _) { start_list.parse returned _ }
+
 // Reads the memory dumps of sprint timing gates.
 type Command =
   | runs(dump: cli.File, Runs)    // print each athlete's section times, and what was discarded

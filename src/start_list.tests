@@ -10,3 +10,48 @@ test "a mistake in the list is refused with its line" {
   row = each(" ,2:00", "B,90", "B,1:60", "B,2:5", "B,-2:00", "B,1:00", "B,0:30", "B,9999999:00")
   expect parse("athlete,start\nA,1:00\n{row}\n") fails Invalid { line: 3, .. }
 }
+
+// What a coach might put beside a name, and whether it would do as a start.
+table Cell  | text: Str    | is_start: Bool {
+  empty     | ""           | false
+  form      | "4B"         | false
+  seconds   | "12.05"      | false
+  ratio     | "2:5"        | false
+  no_second | "1:60"       | false
+  too_late  | "9999999:00" | false
+  zero      | "0:00"       | true
+  padded    | " 12:05 "    | true
+}
+
+test "no start is ever dropped from a list with no start column" (rows: List<[Cell; 3]>) {
+  headings: List<Text> = ["Start Time", "", ""]
+  labels: List<Text> = ["the column \"Start Time\"", "column 3", "column 4"]
+  athlete_at = each(0, 1)
+
+  // A name may look like a time.
+  var text = ""
+  for cells in [headings] + rows.map(row => row.map(cell => "{cell.text}")) {
+    name: Text = if text.is_empty() { "athlete" } else { "1:05" }
+    text.add("{(cells[..athlete_at] + [name] + cells[athlete_at..]).join(",")}\n")
+  }
+
+  for index, row in rows {
+    column = row.find_where(cell => cell.is_start) else continue
+    problem = "{labels[column]} has a time, but start times belong under `start`"
+    expect refusal_of(text) == "line {index + 2}: {problem}"
+    return
+  }
+
+  expect parse(text) == List.filled(rows.size, Starter { athlete: "1:05", start: none })
+}
+
+test "beside a start column, other columns change nothing" (before: Cell, after: Cell) {
+  start = each("", "0:10")
+  expect parse("800 m,athlete, START,time\n{before.text},Bo,{start},{after.text}\n")
+    == parse("athlete,start\nBo,{start}\n")
+}
+
+fn refusal_of(text: Str) -> Text? {
+  _ = parse(text) catch e { return "{e}" }
+  none
+}
