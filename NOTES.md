@@ -48,5 +48,8 @@
 - A best is kept for each athlete and each pair of first and last distances. Case doesn't count in a
   name, and a tie leaves the best as it was.
 - A best needs neither a start time nor three gates, and its run may have missed one middle gate.
+- A list with times outside `start` is refused at the first, reading row by row. The message gives
+  its line and its heading as typed, or the column's number if it has none. A heading is never taken
+  for a time.
 - A damaged dump is refused whole. So is one with a gate that `--gates` doesn't place, and a file of
   bests with other columns or a repeated row.
