@@ -222,6 +222,24 @@ test "other times may be kept beside a start column, even an empty one" with sce
   )
 }
 
+test "a doubled space doesn't make a second athlete" with scenarios {
+  expect_outcome(
+    "athlete\nann  LEE\n",
+    "{bests_header}Ann Lee,0,30,4.0\n",
+    reported("ann  LEE"),
+    "{bests_header}Ann Lee,0.00,30.00,4.0000\n",
+  )
+}
+
+test "bests that were split by a doubled space are read as one" with scenarios {
+  expect_outcome(
+    "athlete\nAnn Lee\n",
+    "{bests_header}Ann Lee,0.00,30.00,4.3000\nAnn  Lee,0.00,30.00,4.2000\n",
+    reported("Ann Lee", "  personal best, down from 4.2000\n"),
+    "{bests_header}{anns_new_row}",
+  )
+}
+
 test "an input that's named as the bests by mistake is left alone" with scenarios {
   with_dump(() => {
     write_file("list", "athlete\nKeisha\n")
