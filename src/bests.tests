@@ -49,3 +49,67 @@ test "a file that saving would damage is refused" {
   time = each("0", "-1", "4.12345", "")
   expect Bests.from_csv("{header}Dane,0,30,{time}\n") fails csv.RecordError { line: 2, .. }
 }
+
+// Names with the same `spelling` differ only in case, or in the space around them.
+table Name  | typed: Str              | person: Int | spelling: Int {
+  plain     | "Ann Lee"               | 1           | 1
+  capitals  | " ANN lee "             | 1           | 1
+  doubled   | "Ann  Lee"              | 1           | 2
+  mixed     | "ann  LEE"              | 1           | 2
+  tab       | "Ann\tLee"              | 1           | 3
+  no_break  | "Ann\u{a0}Lee"          | 1           | 4
+  stretched | "Ann \u{202f}\n\tLee"   | 1           | 5
+  joined    | "AnnLee"                | 2           | 6
+  moved     | "An nLee"               | 3           | 7
+  long      | "Ann Lee Chin"          | 4           | 8
+  longer    | "Ann   Lee\u{a0}\tChin" | 4           | 9
+}
+
+// There are few times, so that ties are common.
+type Quick = Int where 3 <= it <= 5
+
+data Mark { name: Name, time: Quick }
+
+fn file_of(marks: [Mark]) -> Text {
+  rows = marks.map(mark => "\"{mark.name.typed}\",0.00,30.00,{mark.time}.0000\n")
+  "{header}{rows.join("")}"
+}
+
+// A plain model of the bests, which is told who is who.
+fn note(edit standing: List<Mark>, mark: Mark) -> Achievement? {
+  for edit best in standing {
+    if best.name.person != mark.name.person { continue }
+    if mark.time > best.time { return none }
+    if mark.time == best.time { return :equalled }
+    return :improved(seconds(replace(edit best, mark).time * 10_000))
+  }
+
+  standing.push(mark)
+  :first
+}
+
+test "a file and a session give the bests of a plain model" (rows: List<Mark>, ran: List<Mark>) {
+  var saved = List<Mark>(), standing = List<Mark>()
+  for row in rows {
+    if saved.any(above => above.name.spelling == row.name.spelling) {
+      line = file_of(saved).count("\n") + 1
+      expect refusal_of(file_of(saved + [row])) == "{Invalid.repeated(line)}"
+    } else {
+      saved.push(row)
+      _ = note(edit standing, row)
+    }
+  }
+
+  var bests = Bests.from_csv(file_of(saved))
+  expect csv.rows(bests.to_csv(), ',') == csv.rows(file_of(standing), ',')
+  for mark in ran {
+    attempt = attempt_of(mark.name.typed, mark.time * 1000)
+    expect bests.record([attempt], track_of("0,30")) == [note(edit standing, mark)]
+    expect csv.rows(bests.to_csv(), ',') == csv.rows(file_of(standing), ',')
+  }
+}
+
+fn refusal_of(text: Str) -> Text? {
+  _ = Bests.from_csv(text) catch e { return "{e}" }
+  none
+}
