@@ -46,7 +46,10 @@
 - An athlete who slows sharply is shown as two runs. So the numbers never agree where they include a
   run that shares no gate with another, and began within a second of it for each metre of track.
 - A best is kept for each athlete and each pair of first and last distances. Case doesn't count in a
-  name, and a tie leaves the best as it was.
+  name, and any stretch of white space inside one is one space, tabs and no-break spaces included.
+  Names are shown and saved as typed, and a tie leaves the best as it was.
+- Of saved bests that differ in name only by the spaces inside, the quickest stands, or the upper on
+  a tie. It alone is saved, where the first of them was. Rows that are spaced alike are repeats.
 - A best needs neither a start time nor three gates, and its run may have missed one middle gate.
 - A list with times outside `start` is refused at the first, reading row by row. The message gives
   its line and its heading as typed, or the column's number if it has none. A heading is never taken

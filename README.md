@@ -34,7 +34,8 @@ That prints demo/report.txt. In this part of it, the gate at 20 m missed Dane:
     start, as `0:40` under `Start time` would. If it has a `start` column, even an empty one, its
     other columns are ignored, so you can keep 800 m times there.
   - `--bests FILE` updates a CSV of personal bests, or makes one. Look over the names without it
-    first, since a list in the wrong order can't be noticed.
+    first, since a list in the wrong order can't be noticed. `Ann Lee` and `ann  LEE` are one
+    athlete, and `AnnLee` is another.
   - `--min-speed` and `--max-speed` bound each section's speed, and are 3 and 12.5 m/s unless given.
     If the gates are far apart and many runs "could be matched another way", raise the minimum or
     leave longer between athletes.

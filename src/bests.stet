@@ -17,10 +17,13 @@ Best is csv.Csv {
   time as "seconds"
 }
 
+// Case doesn't count in a name, and any stretch of white space inside it is one space.
+fn athlete_key(name: Str) -> Text { unicode.words(unicode.name_key(name)).join(" ") }
+
 data Category { name_key: Text, from: Metres, to: Metres }
 
 fn Best.category(self) -> Category {
-  Category { name_key: unicode.name_key(@athlete), from: @from, to: @to }
+  Category { name_key: athlete_key(@athlete), from: @from, to: @to }
 }
 
 pub type Bests { by_category: Map<Category, Best> = Map() }
@@ -118,15 +121,21 @@ pub Invalid is Shown {
   }
 }
 
-// Refuses a file that has anything which `to_csv` would drop.
+// Refuses a file that has anything which `to_csv` would drop, except for rows whose names differ in
+// the spaces inside them. Earlier versions saved such rows, so the quickest of them stands.
 pub fn Bests.from_csv(text: Str) -> Bests {
   var bests = Bests {}
   if text.is_empty() { return bests }
   var rows = csv.named_reader(text, ',')
   if rows.names != csv.column_names<Best>() { fail Invalid.wrong_header }
+  var as_spaced = Set<(Text, Metres, Metres)>()
   while rows.next() {
     best = rows.decode<Best>(csv.RecordOptions { unescape_formulas: true })
-    if bests.by_category.put(best.category(), best) is not none { fail Invalid.repeated(rows.line) }
+    if not as_spaced.add((unicode.name_key(best.athlete), best.from, best.to)) {
+      fail Invalid.repeated(rows.line)
+    }
+
+    _ = bests.offer(best)
   }
 
   bests
