@@ -240,6 +240,21 @@ test "bests that were split by a doubled space are read as one" with scenarios {
   )
 }
 
+test "a spreadsheet's empty rows take no turn" with scenarios {
+  expect_outcome(
+    "athlete,start\n , \nAnn Lee,\n,\n",
+    bests_header,
+    reported("Ann Lee", first_best),
+    "{bests_header}{anns_new_row}",
+  )
+}
+
+test "a row with no name is refused by its own line, after an empty one" with scenarios {
+  saved = "{bests_header}Ann Lee,0,30,4.5\n"
+  refusal = refused(1, "list: line 4: the athlete has no name")
+  expect_outcome("athlete,start\nAnn Lee,0:10\n,\n,0:50\n", saved, refusal, saved)
+}
+
 test "an input that's named as the bests by mistake is left alone" with scenarios {
   with_dump(() => {
     write_file("list", "athlete\nKeisha\n")
