@@ -312,3 +312,20 @@ test "the saved bests are the quickest totals printed without a doubt" (seed: In
     expect saved.map(cells => report.ticks_in(cells[3])) == quickest.values()
   })
 }
+
+test "extra spaces and empty rows change no time, doubt or best" (seed: Int) with scenarios {
+  drawn = draw(seed)
+  scenarios.run(main, autostart: false, () => {
+    tidy = report_of(drawn)
+    var list = ",\n"
+    for index, row in (read_file("list") else panic("the list was written")).lines() {
+      list.add("{row.replace(" ", " {"\u{a0}".repeat(index)}")}\n{" ,".repeat(index)}\n")
+    }
+
+    write_file("list", list)
+    ran = run_command("runs dump --gates {drawn.metres.join(",")} --start-list list --bests other")
+    expect ran.stdout.replace("\u{a0}", "") == tidy
+    expect read_file("other").map(text => text.replace("\u{a0}", "").replace("\"", ""))
+      == read_file("bests")
+  })
+}

@@ -51,6 +51,51 @@ test "beside a start column, other columns change nothing" (before: Cell, after:
     == parse("athlete,start\nBo,{start}\n")
 }
 
+table BlankRow | text: Str {
+  nothing      | ""
+  space        | " "
+  narrow       | ","
+  full         | ",,"
+  wide         | ",,,,"
+  spaced       | " ,\t,\u{a0}"
+  quoted       | "\"\""
+  two_lines    | "\" \n\",,"
+}
+
+// Puts blank rows above each row, and below the last.
+fn padded(rows: [Text], gaps: [List<BlankRow>], ending: Str) -> Text {
+  var text = ""
+  for index, gap in gaps {
+    for blank in gap { text.add("{blank.text}{ending}") }
+    if rows.get(index) is some(row) { text.add("{row}{ending}") }
+  }
+
+  text
+}
+
+test "blank rows change nothing, wherever they are" (gaps: [List<BlankRow>; 4]) {
+  text = padded(["athlete,start,form", "Ann,0:10,4B", "Bo,,"], gaps, each("\n", "\r\n"))
+  expect parse("{each("", "\u{feff}")}{text}")
+    == [Starter { athlete: "Ann", start: 100_000 }, Starter { athlete: "Bo", start: none }]
+}
+
+test "a mistake among blank rows is refused with its true line" (gaps: [List<BlankRow>; 3]) {
+  // The mistake is on the line that has a !, and # stands for its number.
+  ragged = "a row has a different number of cells than the header, on line #"
+  repeated = "{csv.ErrorKind.duplicate_column.message()}, on line #"
+  (header, row, message) = each(
+    ("athlete,start,form", ",,!", "line #: the athlete has no name"),
+    ("athlete,start,form", " ,0:10,!", "line #: the athlete has no name"),
+    ("athlete,start,form", "Bo!,", ragged),
+    ("athlete,start,form", "Bo!,,,", ragged),
+    ("athlete,start, Start,!", "Bo,,,", repeated[..]),
+    ("name!", "Bo", "line #: no column is headed athlete"),
+  )
+  text = padded([header, row], gaps, "\n")
+  line = text.cut('!').0.count("\n") + 1
+  expect refusal_of(text) == message.replace("#", "{line}")
+}
+
 fn refusal_of(text: Str) -> Text? {
   _ = parse(text) catch e { return "{e}" }
   none
