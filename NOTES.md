@@ -54,5 +54,7 @@
 - A list with times outside `start` is refused at the first, reading row by row. The message gives
   its line and its heading as typed, or the column's number if it has none. A heading is never taken
   for a time.
+- A start list's blank row is skipped whatever its width, and even above the header. It still counts
+  in line numbers. A row that has something in it but no name is refused.
 - A damaged dump is refused whole. So is one with a gate that `--gates` doesn't place, and a file of
   bests with other columns or a repeated row.

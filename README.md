@@ -29,7 +29,7 @@ That prints demo/report.txt. In this part of it, the gate at 20 m missed Dane:
   - The start list is a CSV with an `athlete` column, and a row for each run, in running order. An
     optional `start` column has when the athlete left the start line, to within 5 s. It's the time
     since the gates were switched on, such as `12:05`. Without times, one run too many or too few
-    puts every name in doubt.
+    puts every name in doubt. A row whose cells are all blank is skipped, and takes no turn.
   - A list with no `start` column is refused if any cell outside `athlete` would be accepted as a
     start, as `0:40` under `Start time` would. If it has a `start` column, even an empty one, its
     other columns are ignored, so you can keep 800 m times there.

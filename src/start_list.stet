@@ -20,42 +20,71 @@ fn parse_start(text: Str) -> Tick? {
   Tick.of((Int(minutes) * 60 + Int(seconds)) * ticks_per_second)
 }
 
+// `headings` are as typed, and the other fields are positions among them.
+type Columns { headings: List<Text>, athlete: Size, start: Size? }
+
+// Moves to the next row that has something in it, and returns false if there's none.
+fn next_filled(edit rows: csv.Reader) -> Bool {
+  while rows.next() {
+    if not rows.row.all(cell => cell.is_blank()) { return true }
+  }
+
+  false
+}
+
+fn read_header(edit rows: csv.Reader) -> Columns {
+  problem = "no column is headed athlete"
+  if not next_filled(edit rows) { fail Invalid { line: 1, problem } }
+  names = rows.row.map(heading => heading.trim().lower_ascii())
+  if has_repeat(rows.row) or has_repeat(names) {
+    fail csv.ParseError { line: rows.line, kind: :duplicate_column }
+  }
+
+  athlete = names.find("athlete") else fail Invalid { line: rows.line, problem }
+  Columns { headings: rows.row, athlete, start: names.find("start") }
+}
+
+// Any number of headings may be empty.
+fn has_repeat(headings: [Text]) -> Bool {
+  given = headings.filter(heading => not heading.is_empty())
+  Set.of(given).size < given.size
+}
+
 // Returns the first column in which a row has a start, if the list has no column for starts.
-fn find_misplaced_start(names: [Text], row: [Text]) -> Size? {
-  if names.has("start") { return none }
+fn Columns.find_misplaced_start(self, row: [Text]) -> Size? {
+  if @start is not none { return none }
   for column, cell in row {
-    if names[column] != "athlete" and parse_start(cell) is not none { return column }
+    if column != @athlete and parse_start(cell) is not none { return column }
   }
 
   none
 }
 
-fn column_label(headings: [Text], column: Size) -> Text {
-  heading = headings[column].trim()
+fn Columns.label(self, column: Size) -> Text {
+  heading = @headings[column].trim()
   if heading.is_blank() { "column {column + 1}" } else { "the column \"{heading}\"" }
 }
 
 pub fn parse(text: Str) -> List<Starter> {
-  var rows = csv.named_reader(text, ',')
-  headings = rows.names
-  rows.rename_columns(name => name.trim().lower_ascii())
-  if not rows.names.has("athlete") {
-    fail Invalid { line: 1, problem: "no column is headed athlete" }
-  }
+  // csv.named_reader would refuse a blank row of another width, or take one for the header.
+  var rows = csv.reader(text, ',')
+  columns = read_header(edit rows)
 
   var starters = List<Starter>(), latest = -1
-  while rows.next() {
-    line = rows.line
-    if find_misplaced_start(rows.names, rows.row) is some(column) {
-      label = column_label(headings, column)
+  while next_filled(edit rows) {
+    (row, line) = (rows.row[..], rows.line)
+    if row.size != columns.headings.size { fail csv.ParseError { line, kind: :wrong_cell_count } }
+    if columns.find_misplaced_start(row) is some(column) {
+      label = columns.label(column)
       fail Invalid { line, problem: "{label} has a time, but start times belong under `start`" }
     }
 
-    athlete = unicode.trim(rows.get("athlete") else panic("the header was checked"))
+    athlete = unicode.trim(row[columns.athlete])
     if athlete.is_empty() { fail Invalid { line, problem: "the athlete has no name" } }
     var start: Tick? = none
-    if rows.get("start") is some(cell) and not cell.is_blank() {
-      tick = parse_start(cell) else fail Invalid { line, problem: "a start must be like 12:05" }
+    if columns.start is some(column) and not row[column].is_blank() {
+      tick = parse_start(row[column])
+        else fail Invalid { line, problem: "a start must be like 12:05" }
       if tick <= latest {
         fail Invalid { line, problem: "a start must be after those above it" }
       }

@@ -89,6 +89,7 @@ test "a mistake among blank rows is refused with its true line" (gaps: [List<Bla
     ("athlete,start,form", "Bo!,", ragged),
     ("athlete,start,form", "Bo!,,,", ragged),
     ("athlete,start, Start,!", "Bo,,,", repeated[..]),
+    ("athlete, , ,!", "Bo,,,", repeated[..]),
     ("name!", "Bo", "line #: no column is headed athlete"),
   )
   text = padded([header, row], gaps, "\n")
