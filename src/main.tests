@@ -255,6 +255,16 @@ test "a row with no name is refused by its own line, after an empty one" with sc
   expect_outcome("athlete,start\nAnn Lee,0:10\n,\n,0:50\n", saved, refusal, saved)
 }
 
+test "a run leaves alone the bests that share just one of its ends" with scenarios {
+  kept = "Ann Lee,10.00,30.00,2.2000\nAnn Lee,0.00,20.00,2.9000\nBo,0.00,30.00,3.9000\n"
+  expect_outcome(
+    "athlete\nAnn Lee\n",
+    "{bests_header}Ann Lee,10,30,2.2\nAnn Lee,0,20,2.9\nBo,0,30,3.9\n",
+    reported("Ann Lee", first_best),
+    "{bests_header}{kept}{anns_new_row}",
+  )
+}
+
 test "an input that's named as the bests by mistake is left alone" with scenarios {
   with_dump(() => {
     write_file("list", "athlete\nKeisha\n")
