@@ -10,6 +10,8 @@
 7. No time is shown or saved unless the old reader finds the same raw ticks.
 8. Each row of the start list names one run or is listed as having none, and names keep the list's
    order.
+9. A run is compared only with its own athlete's best over the same two distances, and changes no
+   other best.
 
 ## Other rules
 - There's one lane, and athletes start one at a time. Several may be on the track at once.

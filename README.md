@@ -71,8 +71,9 @@ Doubts and bests:
 - A break that's discarded as "fits no run" makes no run with any break of a trusted run, going by
   the program's own test of a plausible section.
 - A doubted run never sets a personal best, and a trusted one always counts. Recording a session
-  never loses a best or makes one slower. Finding the best for the right athlete and distance is
-  only tested.
+  never loses a best or makes one slower.
+- A run is compared only with its own athlete's best over the same first and last distances, and
+  changes no other best. Which names are one athlete's is only tested.
 
 ## What's checked on every call
 The old reader finds the same gates, ticks and durations. It's proved that the command prints no

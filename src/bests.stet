@@ -26,7 +26,14 @@ fn Best.category(self) -> Category {
   Category { name_key: athlete_key(@athlete), from: @from, to: @to }
 }
 
+// This mustn't call `Best.category`, since it's what checks it.
+spec fn Category.covers(self, best: Best) -> Bool {
+  @name_key == athlete_key(best.athlete) and @from == best.from and @to == best.to
+}
+
 pub type Bests { by_category: Map<Category, Best> = Map() }
+  // A best belongs to an athlete, and to a pair of first and last distances.
+  claim every category, best in @by_category { category.covers(best) }
 
 pub type Achievement = first | improved(previous: Time) | equalled
 
@@ -59,6 +66,18 @@ fn Bests.offer(edit self, offered: Best) -> Achievement? {
 
   claim is_no_slower(self, old self)
   claim @is_as_quick_as(offered)
+
+  // A time is compared with its own athlete's best over the same distances, and changes no other.
+  claim (result == :first) == every category, _ in old @by_category { not category.covers(offered) }
+  claim every category, was in old @by_category {
+    if category.covers(offered) {
+      (result == :improved(was.time)) == (offered.time < was.time)
+        and (result == :equalled) == (offered.time == was.time)
+        and (result is none) == (offered.time > was.time)
+    } else {
+      @by_category.get(category) == was
+    }
+  }
 
   category = offered.category()
   var achievement = Achievement.first
@@ -96,6 +115,12 @@ pub fn Bests.record(edit self, attempts: [Attempt], track: Track) -> List<Achiev
 
   // No best is lost or made slower.
   claim is_no_slower(self, old self)
+
+  // A best gives way only to a quicker one by the same athlete, over the same distances.
+  claim every category, was in old @by_category {
+    @by_category.get(category) is some(best)
+      and (best == was or category.covers(was) and category.covers(best) and best.time < was.time)
+  }
 
   // A run that's beyond doubt does count.
   claim every attempt in attempts {

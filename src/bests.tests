@@ -65,20 +65,29 @@ table Name  | typed: Str              | person: Int | spelling: Int {
   longer    | "Ann   Lee\u{a0}\tChin" | 4           | 9
 }
 
-// There are few times, so that ties are common.
+// There are few times and distances, so that they're often the same.
 type Quick = Int where 3 <= it <= 5
 
-data Mark { name: Name, time: Quick }
+table Stretch | from: Int | to: Int {
+  standing    | 0         | 30
+  flying      | 10        | 30
+  short       | 0         | 20
+}
+
+data Mark { name: Name, over: Stretch, time: Quick }
 
 fn file_of(marks: [Mark]) -> Text {
-  rows = marks.map(mark => "\"{mark.name.typed}\",0.00,30.00,{mark.time}.0000\n")
+  rows = marks.map(mark => {
+    "\"{mark.name.typed}\",{mark.over.from}.00,{mark.over.to}.00,{mark.time}.0000\n"
+  })
+
   "{header}{rows.join("")}"
 }
 
 // A plain model of the bests, which is told who is who.
 fn note(edit standing: List<Mark>, mark: Mark) -> Achievement? {
   for edit best in standing {
-    if best.name.person != mark.name.person { continue }
+    if best.name.person != mark.name.person or best.over != mark.over { continue }
     if mark.time > best.time { return none }
     if mark.time == best.time { return :equalled }
     return :improved(seconds(replace(edit best, mark).time * 10_000))
@@ -91,7 +100,7 @@ fn note(edit standing: List<Mark>, mark: Mark) -> Achievement? {
 test "a file and a session give the bests of a plain model" (rows: List<Mark>, ran: List<Mark>) {
   var saved = List<Mark>(), standing = List<Mark>()
   for row in rows {
-    if saved.any(above => above.name.spelling == row.name.spelling) {
+    if saved.any(above => above.name.spelling == row.name.spelling and above.over == row.over) {
       line = file_of(saved).count("\n") + 1
       expect refusal_of(file_of(saved + [row])) == "{Invalid.repeated(line)}"
     } else {
@@ -104,7 +113,8 @@ test "a file and a session give the bests of a plain model" (rows: List<Mark>, r
   expect csv.rows(bests.to_csv(), ',') == csv.rows(file_of(standing), ',')
   for mark in ran {
     attempt = attempt_of(mark.name.typed, mark.time * 1000)
-    expect bests.record([attempt], track_of("0,30")) == [note(edit standing, mark)]
+    track = track_of("{mark.over.from},{mark.over.to}")
+    expect bests.record([attempt], track) == [note(edit standing, mark)]
     expect csv.rows(bests.to_csv(), ',') == csv.rows(file_of(standing), ',')
   }
 }
