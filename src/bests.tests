@@ -50,6 +50,16 @@ test "a file that saving would damage is refused" {
   expect Bests.from_csv("{header}Dane,0,30,{time}\n") fails csv.RecordError { line: 2, .. }
 }
 
+test "of split rows, the upper of the quickest stands where the first was" {
+  rows = "Ann Lee,0,30,4.3\nBo,0,30,3.9\nann  LEE,0,30,4.2\nAnn\tLee,0,30,4.2\n"
+  var bests = Bests.from_csv("{header}{rows}")
+  expect bests.record([attempt_of("Ann\u{a0}Lee", 4200)], track_of("0,30")) == [:equalled]
+  expect bests.to_csv() == "{header}ann  LEE,0.00,30.00,4.2000\nBo,0.00,30.00,3.9000\n"
+
+  // A row that was beaten still can't be repeated.
+  expect Bests.from_csv("{header}{rows}ANN LEE ,0,30,4.4\n") fails Invalid.repeated(6)
+}
+
 // Names with the same `spelling` differ only in case, or in the space around them.
 table Name  | typed: Str              | person: Int | spelling: Int {
   plain     | "Ann Lee"               | 1           | 1
