@@ -12,6 +12,9 @@
    order.
 9. A run is compared only with its own athlete's best over the same two distances, and changes no
    other best.
+10. Extra spaces where a name has one, and empty rows in a start list, never change a time, a doubt
+    or whether a best is announced.
+11. A refused start list leaves the file of bests as it was.
 
 ## Other rules
 - There's one lane, and athletes start one at a time. Several may be on the track at once.

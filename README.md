@@ -63,6 +63,8 @@ Names:
   It may be later by a second for every 3 m of run-up to that gate.
 - If the list has no times, a run is trusted only if there are as many rows as runs were found, and
   it has the row of its turn.
+- The command makes no report and saves no bests for a start list that it has refused. Which lists
+  are refused is only tested.
 
 Doubts and bests:
 - A run is doubted if its start, its finish or two gates were missed, if its first or last break is
@@ -86,7 +88,9 @@ commands at once.
 The printed report is read back for over a thousand drawn sessions (src/report.tests). Its sections
 have to add up, its blanks have to be empty, its doubts have to be shown, and each break and each
 row has to appear once. Other drawn sessions go through the whole command, and the bests that it
-saves are compared with its report.
+saves are compared with its report. Extra spaces in names and blank rows in the start list have to
+change no time, doubt or best. Reading and updating the bests is also compared with a plain model
+(src/bests.tests).
 
 The judgement is only tested too: what's a hand, a walker or a plausible section, which breaks make
 a run, which starts are odd, the other ways for a run to be contested, whether two runs may be one
