@@ -1,5 +1,11 @@
 # Notes
 
+## Open question
+Should confirming part of a track settle that it's a whole run? If one run is confirmed over 0 to
+10 m, and another is found over 20 to 30 m just after it, they may still be one athlete who slowed.
+A confirmed run is named "like any other", so for now the names that go by the count of runs stay
+guesses. Confirming both parts as one run, dropping one, or giving start times settles them.
+
 ## Rules that must always hold
 1. No beam break belongs to two runs.
 2. Every run passes its gates in order.
@@ -15,6 +21,9 @@
 10. Extra spaces where a name has one, and empty rows in a start list, never change a time, a doubt
     or whether a best is announced.
 11. A refused start list leaves the file of bests as it was.
+12. Every ruling is obeyed, or the file is refused and the bests stay as they were. A dropped break
+    is in no run, a confirmed run has exactly its breaks, and a voided run sets no best.
+13. The order of the rulings never changes a report, and a file with none changes nothing.
 
 ## Other rules
 - There's one lane, and athletes start one at a time. Several may be on the track at once.
@@ -23,8 +32,8 @@
   blank for a sprinter who passes a gate right beside a walker. At the first gate, it also has to
   last 60 ms or less, or be beside a walk back and under 10 cm deep at the walk's speed.
 - A walk back passes two or more gates at 0.5 to 3 m/s, with similar breaks of 80 ms or more.
-- A run passes two or more gates. Each section is from 0.6 to 3 times as fast as the one before, and
-  each break after the first is brief enough to be a body at that speed.
+- A run passes two or more gates. Unless it's confirmed, each section is from 0.6 to 3 times as fast
+  as the one before, and each break after the first is brief enough to be a body at that speed.
 - The section after a missed gate spans it. If the start or the finish was missed, the total covers
   only the gates that were passed, and says so.
 - A run is doubtful if:
@@ -35,7 +44,12 @@
   - another break fits it too, or one of its own fits another run or a walk. That includes a run of
     just two gates, made with a break that "fits no run"
   - one of its breaks is within arm's reach of a longer one, so it may be that body's hand
-  - its name is a guess.
+  - its name is a guess
+  - the coach voided it, which is listed last.
+- A confirmed run is doubted only for missed gates, a first break as long as the gates can count, a
+  guessed name or a void. It casts no doubt on a run whose breaks it could have used.
+- A confirmed break is in no other run or walk, and is no other run's rival. It's still a body, so a
+  briefer break beside it is a hand, or may be one. A dropped break isn't even that.
 - A walk's break of up to 150 ms can be such a break, since it may be a sprinter's start.
 - So can a hand of 12 ms or more:
   - in place of the run's own, if it's over half as long, or is 10 cm deep at the section's speed.
@@ -56,10 +70,15 @@
 - Of saved bests that differ in name only by the spaces inside, the quickest stands, or the upper on
   a tie. It alone is saved, where the first of them was. Rows that are spaced alike are repeats.
 - A best needs neither a start time nor three gates, and its run may have missed one middle gate.
-- A list with times outside `start` is refused at the first, reading row by row. The message gives
-  its line and its heading as typed, or the column's number if it has none. A heading is never taken
-  for a time.
+- A list with times but no `start` column is refused at the first, reading row by row. A time is a
+  cell that begins with digits, a colon and a digit, after any spaces. The message gives its line
+  and its heading as typed, or the column's number if it has none. A heading is never taken for one.
 - A start list's blank row is skipped whatever its width, and even above the header. It still counts
   in line numbers. A row that has something in it but no name is refused.
 - A damaged dump is refused whole. So is one with a gate that `--gates` doesn't place, and a file of
   bests with other columns or a repeated row.
+- A file of rulings needs its header even if it has no rulings, and is refused if two columns are
+  headed `ruling`, or two `breaks`. Blank rows are skipped as in a start list.
+- A row of rulings may be shorter or longer than the header. But it's refused if a cell past the
+  last heading has an `@`, since breaks that were separated by commas would be lost.
+- A break that's named twice in one drop or confirm is refused, as it is in two.
