@@ -30,9 +30,9 @@ That prints demo/report.txt. In this part of it, the gate at 20 m missed Dane:
     optional `start` column has when the athlete left the start line, to within 5 s. It's the time
     since the gates were switched on, such as `12:05`. Without times, one run too many or too few
     puts every name in doubt. A row whose cells are all blank is skipped, and takes no turn.
-  - A list with no `start` column is refused if any cell outside `athlete` would be accepted as a
-    start, as `0:40` under `Start time` would. If it has a `start` column, even an empty one, its
-    other columns are ignored, so you can keep 800 m times there.
+  - A list with no `start` column is refused if any cell outside `athlete` begins with digits, a
+    colon and a digit, as `0:40`, `0:00:40` and `0:40.5` do. If it has a `start` column, even an
+    empty one, its other columns are ignored, so you can keep 800 m times there.
   - `--bests FILE` updates a CSV of personal bests, or makes one. Look over the names without it
     first, since a list in the wrong order can't be noticed. `Ann Lee` and `ann  LEE` are one
     athlete, and `AnnLee` is another.

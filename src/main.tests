@@ -213,6 +213,12 @@ test "start times under another heading are refused, and nothing is saved" with 
   expect_outcome("athlete,Start time\nBo,0:40\n", saved, refused(1, "list: {problem}"), saved)
 }
 
+test "so are times that wouldn't do as a start" with scenarios {
+  list = "athlete,Left at\nAnn,0:00:10\nBo,0:00:40\nCy,0:01:10\n"
+  problem = "line 2: the column \"Left at\" has a time, but start times belong under `start`"
+  expect_outcome(list, bests_header, refused(1, "list: {problem}"), bests_header)
+}
+
 test "other times may be kept beside a start column, even an empty one" with scenarios {
   expect_outcome(
     "athlete,start,800 m\nAnn Lee,,2:25\n",

@@ -20,6 +20,15 @@ fn parse_start(text: Str) -> Tick? {
   Tick.of((Int(minutes) * 60 + Int(seconds)) * ticks_per_second)
 }
 
+// This is wider than what `parse_start` accepts, so that a list of times such as 0:00:40 isn't
+// taken for a list with none.
+fn looks_like_time(cell: Str) -> Bool {
+  (before, some(after)) = cell.trim().cut(':') else return false
+  not before.is_empty()
+    and before.bytes.all(byte => byte.is_digit())
+    and after.get(0) is some('0'..='9')
+}
+
 // `headings` are as typed, and the other fields are positions among them.
 type Columns { headings: List<Text>, athlete: Size, start: Size? }
 
@@ -50,11 +59,11 @@ fn has_repeat(headings: [Text]) -> Bool {
   Set.of(given).size < given.size
 }
 
-// Returns the first column in which a row has a start, if the list has no column for starts.
+// Returns the first column in which a row has a time, if the list has no column for starts.
 fn Columns.find_misplaced_start(self, row: [Text]) -> Size? {
   if @start is not none { return none }
   for column, cell in row {
-    if column != @athlete and parse_start(cell) is not none { return column }
+    if column != @athlete and looks_like_time(cell) { return column }
   }
 
   none

@@ -11,16 +11,30 @@ test "a mistake in the list is refused with its line" {
   expect parse("athlete,start\nA,1:00\n{row}\n") fails Invalid { line: 3, .. }
 }
 
-// What a coach might put beside a name, and whether it would do as a start.
-table Cell  | text: Str    | is_start: Bool {
-  empty     | ""           | false
-  form      | "4B"         | false
-  seconds   | "12.05"      | false
-  ratio     | "2:5"        | false
-  no_second | "1:60"       | false
-  too_late  | "9999999:00" | false
-  zero      | "0:00"       | true
-  padded    | " 12:05 "    | true
+test "a start still has just minutes and seconds" {
+  expect refusal_of("athlete,start\nA,{each("0:00:40", "0:40.5")}\n")
+    == "line 2: a start must be like 12:05"
+}
+
+// What a coach might put beside a name, and whether it counts as a time.
+table Cell   | text: Str                | is_time: Bool {
+  empty      | ""                       | false
+  form       | "4B"                     | false
+  seconds    | "12.05"                  | false
+  no_minutes | ":40"                    | false
+  no_seconds | "12:"                    | false
+  remark     | "1: fast"                | false
+  lane       | "A1:2"                   | false
+  decimal    | "1.5:2"                  | false
+  ratio      | "2:5"                    | true
+  no_second  | "1:60"                   | true
+  too_late   | "9999999:00"             | true
+  huge       | "99999999999999999999:0" | true
+  zero       | "0:00"                   | true
+  padded     | " 12:05 "                | true
+  hours      | "0:00:40"                | true
+  tenths     | "0:40.5"                 | true
+  morning    | "9:15 am"                | true
 }
 
 test "no start is ever dropped from a list with no start column" (rows: List<[Cell; 3]>) {
@@ -36,7 +50,7 @@ test "no start is ever dropped from a list with no start column" (rows: List<[Ce
   }
 
   for index, row in rows {
-    column = row.find_where(cell => cell.is_start) else continue
+    column = row.find_where(cell => cell.is_time) else continue
     problem = "{labels[column]} has a time, but start times belong under `start`"
     expect refusal_of(text) == "line {index + 2}: {problem}"
     return
