@@ -2,14 +2,9 @@
 import csv
 import unicode
 import ./breaks { Tick, ticks_per_second }
+import ./sheet { Invalid, next_filled }
 
 pub data Starter { athlete: Text, start: Tick? }
-
-pub data Invalid { line: Int, problem: Text }
-
-pub Invalid is Shown {
-  fn text(self) -> Text { "line {@line}: {@problem}" }
-}
 
 // Reads minutes and seconds since power-on, such as 12:05.
 fn parse_start(text: Str) -> Tick? {
@@ -31,15 +26,6 @@ fn looks_like_time(cell: Str) -> Bool {
 
 // `headings` are as typed, and the other fields are positions among them.
 type Columns { headings: List<Text>, athlete: Size, start: Size? }
-
-// Moves to the next row that has something in it, and returns false if there's none.
-fn next_filled(edit rows: csv.Reader) -> Bool {
-  while rows.next() {
-    if not rows.row.all(cell => cell.is_blank()) { return true }
-  }
-
-  false
-}
 
 fn read_header(edit rows: csv.Reader) -> Columns {
   problem = "no column is headed athlete"
