@@ -1,0 +1,82 @@
+// Reads the coach's file of rulings, and finds each break that it names in the dump.
+import csv
+import unicode
+import ./breaks { Break }
+import ./sheet { Invalid, next_filled }
+import ./timeline { Timeline }
+import ./track { Hundredths, Track }
+
+pub type Verdict = drop
+
+// One row of the file, with its breaks in the order that they were written.
+pub data Ruling { line: Size, verdict: Verdict, breaks: List<Break> }
+
+// `width` is the number of headings, and the other fields are positions among them.
+type Columns { width: Size, ruling: Size, breaks: Size }
+
+fn as_keyword(cell: Str) -> Text { unicode.trim(cell).lower_ascii() }
+
+fn find_column(name: Str, headings: [Text], line: Size) -> Size {
+  column = headings.find_where(heading => heading == name)
+    else fail Invalid { line, problem: "no column is headed {name}" }
+  if headings.count(heading => heading == name) > 1 {
+    fail Invalid { line, problem: "more than one column is headed {name}" }
+  }
+
+  column
+}
+
+fn read_header(edit rows: csv.Reader) -> Columns {
+  if not next_filled(edit rows) {
+    fail Invalid { line: 1, problem: "no column is headed ruling" }
+  }
+
+  headings = rows.row.map(heading => as_keyword(heading))
+  Columns {
+    width: headings.size,
+    ruling: find_column("ruling", headings, rows.line),
+    breaks: find_column("breaks", headings, rows.line),
+  }
+}
+
+// Reads a distance and a tick, such as 10@118000.
+fn parse_place(word: Str) -> (Hundredths, Int)? {
+  (distance, some(tick)) = word.cut('@') else return none
+  (try Hundredths.read(distance), try Int.of(try tick.to_u64()))
+}
+
+fn find_break(word: Str, line: Size, recorded: Timeline, track: Track) -> Break {
+  (distance, tick) = parse_place(word)
+    else fail Invalid { line, problem: "a break must be like 10@118000, and not {word}" }
+  if track.positions.find_where(position => position == distance) is some(gate)
+      and recorded.between(gate, tick, tick) is [found] {
+    return found
+  }
+
+  fail Invalid { line, problem: "the dump has no break {word}" }
+}
+
+fn Columns.read(self, row: [Text], line: Size, recorded: Timeline, track: Track) -> Ruling {
+  verdict = Verdict.from_name(as_keyword(row.get(@ruling) else ""))
+    else fail Invalid { line, problem: "a ruling must be drop" }
+  words = unicode.words(row.get(@breaks) else "")
+  if words.is_empty() { fail Invalid { line, problem: "the ruling has no breaks" } }
+  if any column in @width..row.size { row[column].has('@') } {
+    fail Invalid { line, problem: "breaks must be separated by spaces, and not commas" }
+  }
+
+  Ruling { line, verdict, breaks: words.map(word => find_break(word, line, recorded, track)) }
+}
+
+// The dump's breaks have to be in order of time.
+pub fn parse(text: Str, given: [Break], track: Track) -> List<Ruling> {
+  var rows = csv.reader(text, ',')
+  columns = read_header(edit rows)
+  recorded = Timeline(given)
+  var found = List<Ruling>()
+  while next_filled(edit rows) {
+    found.push(columns.read(rows.row, rows.line, recorded, track))
+  }
+
+  found
+}
