@@ -7,6 +7,8 @@ import ./bests { Achievement, Bests }
 import ./breaks { Break }
 import ./dump
 import ./report
+import ./ruling_file
+import ./rulings { Rulings }
 import ./session { Session }
 import ./start_list { Starter }
 import ./track { MetresPerSecond, Speeds, Track, sprint_speeds }
@@ -30,6 +32,7 @@ type Command =
 data Runs {
   gates: Track,  // each gate's distance in metres, such as 0,10,20,30
   start_list: cli.File,  // a CSV of the athletes, in running order
+  rulings: cli.File?,  // a CSV of the coach's rulings on breaks and runs
   bests: cli.File?,  // a CSV of personal bests to update, which is made if it's missing
   min_speed: MetresPerSecond = sprint_speeds.slowest,  // the slowest section of a run, in m/s
   max_speed: MetresPerSecond = sprint_speeds.fastest,  // the fastest
@@ -42,7 +45,10 @@ data Pack {
 Command is cli.Cli
 
 Runs is cli.Cli {
-  gates as "--gates METRES", start_list as "--start-list FILE", bests as "--bests FILE"
+  gates as "--gates METRES",
+  start_list as "--start-list FILE",
+  rulings as "--rulings FILE",
+  bests as "--bests FILE"
 }
 
 Pack is cli.Cli { out as "--out DUMP" }
@@ -77,6 +83,21 @@ fn load_start_list(file: cli.File) -> List<Starter> {
   start_list.parse(text) catch e { fail bad_input(file, "{e}") }
 }
 
+fn work_out(given: [Break], starters: [Starter], options: Runs) -> Session {
+  proved require every event in given { event.gate <= options.gates.finish() }
+
+  track = options.gates
+  speeds = Speeds { slowest: options.min_speed, fastest: options.max_speed }
+  file = options.rulings else return Session(given, starters, track, speeds)
+  text = io.read_text(file.path())
+  {
+    ruled = Rulings(ruling_file.parse(text, given, track), track)
+    Session(given, starters, track, speeds, ruled)
+  } catch e {
+    fail bad_input(file, "{e}")
+  }
+}
+
 // Returns what each run achieved. Without a file of bests, none achieves anything.
 fn update_bests(options: Runs, found: Session) -> List<Achievement?> {
   var achievements = List.filled<Achievement?>(found.attempts.size, none)
@@ -102,8 +123,7 @@ fn print_runs(file: cli.File, options: Runs) {
     )
   }
 
-  speeds = Speeds { slowest: options.min_speed, fastest: options.max_speed }
-  found = Session(given, load_start_list(options.start_list), options.gates, speeds)
+  found = work_out(given, load_start_list(options.start_list), options)
   achievements = update_bests(options, found)
   io.write_stdout(report.render(found, achievements, options.gates))
 }

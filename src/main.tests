@@ -345,3 +345,83 @@ test "extra spaces and empty rows change no time, doubt or best" (seed: Int) wit
       == read_file("bests")
   })
 }
+
+// A bystander crosses the start just before Ann, Bo slows to a jog after 10 m, and Cy runs cleanly.
+const day_events = """
+  gate,tick,duration
+  0,92000,2000
+  0,99400,200
+  0,100000,900
+  1,117700,130
+  1,118000,350
+  2,130000,300
+  3,141000,280
+  0,400000,900
+  1,418000,350
+  2,450000,700
+  3,481000,850
+  0,700000,880
+  1,717000,340
+  2,729000,300
+  3,739500,270
+
+  """
+
+const timed_list = "athlete,start\nAnn,0:10\nBo,0:40\nCy,1:10\n"
+const cys_old_best = "{bests_header}Cy,0.00,30.00,4.5000\n"
+const day_command = "runs dump --gates 0,10,20,30 --start-list list --bests bests"
+
+fn with_day(scene: fn()) {
+  files: [(Str, [u8])] = [("events", day_events), ("list", timed_list), ("bests", cys_old_best)]
+  scenarios.run(main, autostart: false, files: files, () => {
+    expect run_command("pack events --out dump") == CommandResult {}
+    scene()
+  })
+}
+
+fn run_ruled(rulings: Str, options: Str = "") -> CommandResult {
+  write_file("rulings", rulings)
+  run_command("{day_command} --rulings rulings {options}")
+}
+
+test "dropping a bystander gives the athlete their best" with scenarios {
+  with_day(() => {
+    expect run_command(day_command).stdout.contains(" 4.9000\n  doubtful: its breaks could be")
+    printed = run_ruled("ruling,breaks\ndrop,0@92000\n").stdout
+    expect printed.contains(" 4.1000\n{first_best}")
+    expect printed.contains("  0:09   0 m   92000  0.2000  dropped by the coach\n")
+    expect read_file("bests") == "{bests_header}Cy,0.00,30.00,3.9500\nAnn,0.00,30.00,4.1000\n"
+  })
+}
+
+test "a file with no rulings changes nothing" with scenarios {
+  with_day(() => {
+    plain = (run_command(day_command), read_file("bests"))
+    write_file("bests", cys_old_best)
+    expect (run_ruled("ruling,breaks\n,\n"), read_file("bests")) == plain
+  })
+}
+
+test "rulings that are wrong or can't be read give no report, and save nothing" with scenarios {
+  with_day(() => {
+    expect run_command("{day_command} --rulings lost") == refused(2, "lost: no such file or folder")
+    expect run_ruled("ruling,breaks\ndrop,0@92000\ndrop,0@92001\n")
+      == refused(1, "rulings: line 3: the dump has no break 0@92001")
+    expect run_ruled("ruling,breaks\ndrop,\"0@92000\n")
+      == refused(1, "rulings: {csv.ErrorKind.unclosed_quote.message()}, on line 2")
+    expect read_file("bests") == cys_old_best
+  })
+}
+
+test "the old reader still checks a dropped break" with scenarios {
+  with_dump(() => {
+    write_file("list", "athlete\nKeisha\n")
+    write_file("rulings", "ruling,breaks\ndrop,20@80500\n")
+    Legacy.read_events.answer_next([
+      legacy.Event { gate: 0, tick: 50_000, duration: 900 },
+      legacy.Event { gate: 1, tick: 68_500, duration: 350 },
+    ])
+    expect run_command("{runs_command} --rulings rulings")
+      == refused(3, "dump: the old reader finds 2 beam breaks, and not 3")
+  })
+}

@@ -38,7 +38,10 @@ fn owners_in(sorted: Sorting) -> Map<Break, Owner> {
 
 // This includes the longer hands, since a sprinter who passes beside a walker is taken for one.
 fn bodies_in(sorted: Sorting) -> Timeline {
-  discarded = sorted.discards.filter(discard => hands.could_be_body(discard.event))
+  discarded = sorted.discards.filter(discard => {
+    discard.reason is not :dropped and hands.could_be_body(discard.event)
+  })
+
   bodies = sorted.runs.flat_map(run => run.breaks) + discarded.map(discard => discard.event)
   Timeline(bodies.sorted_by(event => event.tick))
 }

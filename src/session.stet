@@ -3,6 +3,7 @@ import ./breaks { Break, max_duration, ticks_per_second }
 import ./motion { Motion }
 import ./naming { Departure, Pairing }
 import ./rivals
+import ./rulings { Rulings }
 import ./runs { Run }
 import ./sorting { Discard, Sorting }
 import ./start_list { Starter }
@@ -26,12 +27,19 @@ pub data Attempt { run: Run, row: Size?, athlete: Text?, doubts: List<Doubt> }
 pub data Session { attempts: List<Attempt>, absent: List<Starter>, discards: List<Discard> }
 
 // The breaks have to be in order of time.
-pub fn Session.new(given: [Break], starters: [Starter], track: Track, speeds: Speeds) -> Session {
+pub fn Session.new(
+  given: [Break],
+  starters: [Starter],
+  track: Track,
+  speeds: Speeds,
+  rulings: Rulings = Rulings.empty(),
+) -> Session {
   proved require every event in given { event.gate <= track.finish() }
 
   // Naming and doubting change no run and no discard.
-  claim result.attempts.map(attempt => attempt.run) == sorting.sort(given, track, speeds).runs
-  claim result.discards == sorting.sort(given, track, speeds).discards
+  claim result.attempts.map(attempt => attempt.run)
+    == sorting.sort(given, track, speeds, rulings).runs
+  claim result.discards == sorting.sort(given, track, speeds, rulings).discards
 
   // A run is doubted if its start, its finish or two gates were missed, or if a break is too long.
   claim every attempt in result.attempts {
@@ -43,9 +51,9 @@ pub fn Session.new(given: [Break], starters: [Starter], track: Track, speeds: Sp
     attempt.doubts.is_empty()
       == (is_well_timed(attempt.run, track)
         and not has_odd_start(attempt.run, track)
-        and not rivals.contested(sorting.sort(given, track, speeds), track, speeds)[index]
+        and not rivals.contested(sorting.sort(given, track, speeds, rulings), track, speeds)[index]
         and attempt.row is some(row)
-        and pairings_in(sorting.sort(given, track, speeds), starters, track)
+        and pairings_in(sorting.sort(given, track, speeds, rulings), starters, track)
           .has(Pairing { starter: row, run: index, is_sure: true }))
   }
 
@@ -90,7 +98,7 @@ pub fn Session.new(given: [Break], starters: [Starter], track: Track, speeds: Sp
   // Just those rows that name no run are listed as having none, once each and in order.
   claim result.absent == without_a_run(starters, result.attempts)
 
-  sorted = sorting.sort(given, track, speeds)
+  sorted = sorting.sort(given, track, speeds, rulings)
   is_contested = rivals.contested(sorted, track, speeds)
   pairings = pairing_of_each(sorted, starters, track)
   attempts = List.filled_by(sorted.runs.size, index => {

@@ -1,13 +1,15 @@
+import ./ruling_file { Ruling }
 import ./samples { hit, in_time_order, sprint, thirty_metres, track_of, without_gate }
 import ./track { sprint_speeds }
 
-fn session_of(given: [Break], names: [Str]) -> Session {
+fn session_of(given: [Break], names: [Str], rows: [Ruling] = []) -> Session {
   starters = names.map(athlete => Starter { athlete, start: none })
-  Session(in_time_order(given), starters, thirty_metres(), sprint_speeds)
+  ruled = Rulings(rows, thirty_metres()) catch _ { panic("these rulings don't clash") }
+  Session(in_time_order(given), starters, thirty_metres(), sprint_speeds, ruled)
 }
 
-fn doubts_of(given: [Break]) -> List<Doubt> {
-  [attempt] = session_of(given, ["Keisha"]).attempts else panic("there should be one run")
+fn doubts_of(given: [Break], rows: [Ruling] = []) -> List<Doubt> {
+  [attempt] = session_of(given, ["Keisha"], rows).attempts else panic("there should be one run")
   attempt.doubts
 }
 
@@ -52,4 +54,14 @@ test "two partial runs leave the other names sure if they share a gate, or are f
   (first_gate, start, is_sure) = each((1, 50_000, true), (2, 56_950, false), (2, 56_951, true))
   given = sprint(0) + sprint(30_000)[..2] + sprint(start)[first_gate..]
   expect session_of(given, ["Keisha", "Dane", "Ann"]).attempts[0].doubts.is_empty() == is_sure
+}
+
+fn drop(given: [Break]) -> Ruling { Ruling { line: 2, verdict: :drop, breaks: given } }
+
+test "a dropped bystander is no rival, and makes no hand of the sprinter" {
+  bystander = each(hit(0, 400, 100), hit(0, 700, 200), hit(3, 5000, 150))
+  expect doubts_of(sprint(1000) + [bystander]) != []
+  found = session_of(sprint(1000) + [bystander], ["Keisha"], [drop([bystander])])
+  expect found.attempts == session_of(sprint(1000), ["Keisha"]).attempts
+  expect found.discards == [Discard { event: bystander, reason: :dropped }]
 }

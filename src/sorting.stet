@@ -2,6 +2,7 @@
 import ./breaks { Break }
 import ./hands
 import ./motion { Motion }
+import ./rulings { Rulings }
 import ./runs { Run }
 import ./timeline { Timeline }
 import ./track { Speeds, Track }
@@ -11,6 +12,7 @@ pub table Reason | description: Str {
   hand           | "hand"
   walking_back   | "walking back"
   stray          | "fits no run"
+  dropped        | "dropped by the coach"
 }
 
 pub data Discard { event: Break, reason: Reason }
@@ -19,7 +21,12 @@ pub data Discard { event: Break, reason: Reason }
 pub data Sorting { runs: List<Run>, walks: List<List<Break>>, discards: List<Discard> }
 
 // The breaks have to be in order of time.
-pub fn sort(given: [Break], track: Track, speeds: Speeds) -> Sorting {
+pub fn sort(
+  given: [Break],
+  track: Track,
+  speeds: Speeds,
+  rulings: Rulings = Rulings.empty(),
+) -> Sorting {
   require every event in given { event.gate <= track.finish() }
 
   // No beam break belongs to two runs.
@@ -48,9 +55,10 @@ pub fn sort(given: [Break], track: Track, speeds: Speeds) -> Sorting {
     }
   }
 
-  timeline = Timeline(given)
-  var hand_breaks = Set.of(given.filter(event => hands.is_hand(event, timeline)))
-  bodies = given.filter(event => not hand_breaks.has(event))
+  kept = given.filter(event => not rulings.dropped.has(event))
+  timeline = Timeline(kept)
+  var hand_breaks = Set.of(kept.filter(event => hands.is_hand(event, timeline)))
+  bodies = kept.filter(event => not hand_breaks.has(event))
 
   // Walkers go first, so that one who crosses the start line isn't taken for a run's start.
   sprinting = Motion.sprint(track, speeds)
@@ -65,7 +73,7 @@ pub fn sort(given: [Break], track: Track, speeds: Speeds) -> Sorting {
   // Without this step, the proof that runs have only recorded breaks needs a long search.
   prove every event in sprints.taken { given.has(event) }
 
-  discards = discard_rest(given, sprints.taken, hand_breaks, walks.taken)
+  discards = discard_rest(given, sprints.taken, rulings.dropped, hand_breaks, walks.taken)
   Sorting { runs: in_running_order(sprints, track), walks: walks.all, discards }
 }
 
@@ -109,6 +117,7 @@ fn in_running_order(sprints: Trails, track: Track) -> List<Run> {
 fn discard_rest(
   given: [Break],
   in_runs: Set<Break>,
+  dropped: Set<Break>,
   hand_breaks: Set<Break>,
   in_walks: Set<Break>,
 ) -> List<Discard> {
@@ -118,12 +127,14 @@ fn discard_rest(
   }
 
   given.filter(event => not in_runs.has(event)).map(event => {
-    Discard { event, reason: reason_for(hand_breaks.has(event), in_walks.has(event)) }
+    reason = reason_for(dropped.has(event), hand_breaks.has(event), in_walks.has(event))
+    Discard { event, reason }
   })
 }
 
-table reason_for(is_hand: Bool, is_in_walk: Bool) -> Reason {
-  true  | _     => :hand
-  false | true  => :walking_back
-  false | false => :stray
+table reason_for(is_dropped: Bool, is_hand: Bool, is_in_walk: Bool) -> Reason {
+  true  | _     | _     => :dropped
+  false | true  | _     => :hand
+  false | false | true  => :walking_back
+  false | false | false => :stray
 }
