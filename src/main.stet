@@ -91,7 +91,7 @@ fn work_out(given: [Break], starters: [Starter], options: Runs) -> Session {
   file = options.rulings else return Session(given, starters, track, speeds)
   text = io.read_text(file.path())
   {
-    ruled = Rulings(ruling_file.parse(text, given, track), track)
+    ruled = Rulings(ruling_file.parse(text, given, track), track, speeds)
     Session(given, starters, track, speeds, ruled)
   } catch e {
     fail bad_input(file, "{e}")

@@ -425,3 +425,75 @@ test "the old reader still checks a dropped break" with scenarios {
       == refused(3, "dump: the old reader finds 2 beam breaks, and not 3")
   })
 }
+
+test "confirmed runs count for a best, even one that was taken for two" with scenarios {
+  rulings = """
+    Ruling, Breaks
+     Confirm ,0@400000 10@418000 20@450000 30@481000
+    ,
+    confirm,0@100000 10.0@118000 20@130000 30@141000
+
+    """
+  stdout = """
+    Run 1 at 0:10: Ann
+       gate    tick  seconds   m/s
+        0 m  100000
+       10 m  118000   1.8000  5.56
+       20 m  130000   1.2000  8.33
+       30 m  141000   1.1000  9.09
+      total           4.1000
+      confirmed by the coach
+      personal best, the first over this distance
+
+    Run 2 at 0:40: Bo
+       gate    tick  seconds   m/s
+        0 m  400000
+       10 m  418000   1.8000  5.56
+       20 m  450000   3.2000  3.13
+       30 m  481000   3.1000  3.23
+      total           8.1000
+      confirmed by the coach
+      personal best, the first over this distance
+
+    Run 3 at 1:10: Cy
+       gate    tick  seconds   m/s
+        0 m  700000
+       10 m  717000   1.7000  5.88
+       20 m  729000   1.2000  8.33
+       30 m  739500   1.0500  9.52
+      total           3.9500
+      personal best, down from 4.5000
+
+    Discarded:
+        at  gate    tick  lasted  reason
+      0:09   0 m   92000  0.2000  fits no run
+      0:09   0 m   99400  0.0200  hand
+      0:11  10 m  117700  0.0130  hand
+
+    """
+  with_day(() => {
+    write_file("list", "athlete\nAnn\nBo\nCy\n")
+    expect run_ruled(rulings) == CommandResult { stdout }
+    expect read_file("bests")
+      == "{bests_header}Cy,0.00,30.00,3.9500\nAnn,0.00,30.00,4.1000\nBo,0.00,30.00,8.1000\n"
+  })
+}
+
+test "a confirmed break can't be dropped too" with scenarios {
+  with_day(() => {
+    rulings = "ruling,breaks\nconfirm,0@100000 10@118000 20@130000 30@141000\n\ndrop,20@130000\n"
+    expect run_ruled(rulings)
+      == refused(1, "rulings: line 4: 20@130000 is already dropped or confirmed")
+    expect read_file("bests") == cys_old_best
+  })
+}
+
+test "a run that's too slow can be confirmed only with a lower --min-speed" with scenarios {
+  with_day(() => {
+    rulings = "ruling,breaks\nconfirm,0@100000 30@481000\n"
+    problem = "the speed from 0@100000 to 30@481000 is outside --min-speed and --max-speed"
+    expect run_ruled(rulings) == refused(1, "rulings: line 2: {problem}")
+    expect read_file("bests") == cys_old_best
+    expect run_ruled(rulings, "--min-speed 0.5").stdout.contains(" 38.1000\n  confirmed by the")
+  })
+}

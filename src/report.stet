@@ -33,6 +33,7 @@ fn attempt_part(number: Int, attempt: Attempt, achieved: Achievement?, track: Tr
 
   var text = "Run {number} at {clock(attempt.run.first().tick)}: {name}\n"
   text.add(indented_table(rows))
+  if attempt.is_confirmed { text.add("  confirmed by the coach\n") }
   for doubt in attempt.doubts { text.add("  doubtful: {doubt.description}\n") }
   if achieved is some(achievement) { text.add("  {announcement(achievement)}\n") }
   text

@@ -2,6 +2,7 @@
 import ./breaks { Break }
 import ./hands
 import ./motion { Motion }
+import ./rulings { Rulings }
 import ./runs { Run }
 import ./sorting { Discard, Reason, Sorting }
 import ./timeline { Timeline }
@@ -153,7 +154,7 @@ fn fits_a_hand(run: Run, called_hands: Timeline, sprinting: Motion) -> Bool {
 
 // Says of each run whether it has a rival, or holds a break that could be a hand, or that fits a
 // walk or one of the other runs.
-fn with_rivals(sorted: Sorting, track: Track, speeds: Speeds) -> List<Bool> {
+fn with_rivals(sorted: Sorting, track: Track, speeds: Speeds, rulings: Rulings) -> List<Bool> {
   (sprinting, walking) = (Motion.sprint(track, speeds), Motion.walk_back(track))
   (owners, bodies) = (owners_in(sorted), bodies_in(sorted))
   var is_contested = sorted.runs.map(run => {
@@ -165,7 +166,10 @@ fn with_rivals(sorted: Sorting, track: Track, speeds: Speeds) -> List<Bool> {
   })
 
   for index, run in sorted.runs {
+    // A confirmed run wants no other run's break, and has none to give up.
+    if rulings.confirms(run) { continue }
     for rival in rivals_of(run, bodies, sprinting) {
+      if rulings.confirmed.has(rival) { continue }
       match owners.get(rival) {
         none => is_contested[index] = true
         some(:run(other)) => {
@@ -187,12 +191,18 @@ fn with_rivals(sorted: Sorting, track: Track, speeds: Speeds) -> List<Bool> {
   is_contested
 }
 
-// Says of each run whether it could have been matched another way.
-pub fn contested(sorted: Sorting, track: Track, speeds: Speeds) -> List<Bool> {
+// Says of each run whether it could have been matched another way. A confirmed run couldn't.
+pub fn contested(
+  sorted: Sorting,
+  track: Track,
+  speeds: Speeds,
+  rulings: Rulings = Rulings.empty(),
+) -> List<Bool> {
   claim result.size == sorted.runs.size
   claim every index, run in sorted.runs {
     every discard in sorted.discards {
       if discard.reason is :stray
+          and not rulings.confirms(run)
           and makes_another_run(run, discard.event, Motion.sprint(track, speeds)) {
         result[index]
       }
@@ -200,11 +210,12 @@ pub fn contested(sorted: Sorting, track: Track, speeds: Speeds) -> List<Bool> {
   }
 
   sprinting = Motion.sprint(track, speeds)
-  has_rival = with_rivals(sorted, track, speeds)
+  has_rival = with_rivals(sorted, track, speeds, rulings)
   strays = discarded_as(:stray, sorted.discards)
   called_hands = discarded_as(:hand, sorted.discards)
   List.filled_by(sorted.runs.size, index => {
     run = sorted.runs[index]
+    if rulings.confirms(run) { return false }
     has_rival[index]
       or fits_a_stray(run, strays, sprinting)
       or fits_a_hand(run, called_hands, sprinting)

@@ -11,10 +11,10 @@ fn refusal_of(text: Str) -> Text? {
 test "a file from a spreadsheet is read, whatever its other columns and blank rows" {
   [start, second, _, finish] = sprint(1000) else panic("a sprint has four breaks")
   header = "\u{feff},\r\nwhy, BREAKS ,why,Ruling\u{a0},\r\n"
-  expect read("{header}\"a, b\", 30@52000 \u{a0}\t0@10000,c@d, Drop ,\r\n \r\n,9.14@28500,,DROP")
+  expect read("{header}\"a, b\", 30@52000 \u{a0}\t0@10000,c@d, Drop ,\r\n \r\n,9.14@28500,,CONFIRM")
     == [
       Ruling { line: 3, verdict: :drop, breaks: [finish, start] },
-      Ruling { line: 5, verdict: :drop, breaks: [second] },
+      Ruling { line: 5, verdict: :confirm, breaks: [second] },
     ]
 }
 
@@ -46,7 +46,7 @@ fn refusal_of_row(row: Str) -> Text? { refusal_of("ruling,breaks\ndrop,30@52000\
 
 test "a row is refused if its ruling is unknown, or if breaks are missing or would be lost" {
   expect refusal_of_row(each("keep,0@10000", ",0@10000", "drop 0@10000", ",,why"))
-    == "line 4: a ruling must be drop"
+    == "line 4: a ruling must be drop or confirm"
   expect refusal_of_row(each("drop", "drop,", "drop, ")) == "line 4: the ruling has no breaks"
   expect refusal_of_row("drop,0@10000,20@40500")
     == "line 4: breaks must be separated by spaces, and not commas"

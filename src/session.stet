@@ -21,7 +21,13 @@ pub table Doubt | description: Str {
 }
 
 // `row` is the position in the start list that `athlete` came from.
-pub data Attempt { run: Run, row: Size?, athlete: Text?, doubts: List<Doubt> }
+pub data Attempt {
+  run: Run,
+  row: Size?,
+  athlete: Text?,
+  is_confirmed: Bool = false,
+  doubts: List<Doubt>,
+}
 
 // `absent` has the starters for whom no run was found.
 pub data Session { attempts: List<Attempt>, absent: List<Starter>, discards: List<Discard> }
@@ -42,25 +48,37 @@ pub fn Session.new(
   claim result.discards == sorting.sort(given, track, speeds, rulings).discards
 
   // A run is doubted if its start, its finish or two gates were missed, or if a break is too long.
+  // A confirmed run's last break may be of any length.
   claim every attempt in result.attempts {
-    if attempt.doubts.is_empty() { is_well_timed(attempt.run, track) }
+    if attempt.doubts.is_empty() {
+      is_well_timed(attempt.run, track, rulings.confirms(attempt.run))
+    }
   }
 
-  // So is one that's contested, starts oddly or has no sure name, and no other run is.
+  // So is one that's contested, starts oddly or has no sure name, and no other run is. A confirmed
+  // run may start oddly.
   claim every index, attempt in result.attempts {
     attempt.doubts.is_empty()
-      == (is_well_timed(attempt.run, track)
-        and not has_odd_start(attempt.run, track)
-        and not rivals.contested(sorting.sort(given, track, speeds, rulings), track, speeds)[index]
+      == (is_well_timed(attempt.run, track, rulings.confirms(attempt.run))
+        and (rulings.confirms(attempt.run) or not has_odd_start(attempt.run, track))
+        and not rivals.contested(
+          sorting.sort(given, track, speeds, rulings),
+          track,
+          speeds,
+          rulings,
+        )[index]
         and attempt.row is some(row)
         and pairings_in(sorting.sort(given, track, speeds, rulings), starters, track)
           .has(Pairing { starter: row, run: index, is_sure: true }))
   }
 
-  // A break that's said to fit no run makes no run with any break of a trusted one.
+  // A break that's said to fit no run makes no run with any break of a trusted one, unless the
+  // coach confirmed that.
   claim every attempt in result.attempts {
     every discard in result.discards {
-      if attempt.doubts.is_empty() and discard.reason is :stray {
+      if attempt.doubts.is_empty()
+          and not rulings.confirms(attempt.run)
+          and discard.reason is :stray {
         not rivals.makes_another_run(attempt.run, discard.event, Motion.sprint(track, speeds))
       }
     }
@@ -99,7 +117,7 @@ pub fn Session.new(
   claim result.absent == without_a_run(starters, result.attempts)
 
   sorted = sorting.sort(given, track, speeds, rulings)
-  is_contested = rivals.contested(sorted, track, speeds)
+  is_contested = rivals.contested(sorted, track, speeds, rulings)
   pairings = pairing_of_each(sorted, starters, track)
   attempts = List.filled_by(sorted.runs.size, index => {
     (run, pairing) = (sorted.runs[index], pairings[index])
@@ -108,7 +126,8 @@ pub fn Session.new(
       run,
       row: pairing?.starter,
       athlete: pairing.map(found => starters[found.starter].athlete),
-      doubts: doubts_about(run, track, is_contested[index], is_name_sure),
+      is_confirmed: rulings.confirms(run),
+      doubts: doubts_about(run, track, rulings, is_contested[index], is_name_sure),
     }
   })
 
@@ -116,13 +135,13 @@ pub fn Session.new(
 }
 
 // The limits are written out, and not taken from the code that they check.
-spec fn is_well_timed(run: Run, track: Track) -> Bool {
+spec fn is_well_timed(run: Run, track: Track, is_confirmed: Bool) -> Bool {
   gate_count = track.positions.size
   run.first().gate == 0
     and run.last().gate == gate_count - 1
     and run.breaks.size >= gate_count - 1
     and run.first().duration < 4095
-    and run.last().duration < 800
+    and (is_confirmed or run.last().duration < 800)
 }
 
 fn pairings_in(sorted: Sorting, starters: [Starter], track: Track) -> List<Pairing> {
@@ -180,11 +199,17 @@ fn find_absent(starters: [Starter], attempts: [Attempt]) -> List<Starter> {
   absent
 }
 
-fn doubts_about(run: Run, track: Track, is_contested: Bool, is_name_sure: Bool) -> List<Doubt> {
+fn doubts_about(
+  run: Run,
+  track: Track,
+  rulings: Rulings,
+  is_contested: Bool,
+  is_name_sure: Bool,
+) -> List<Doubt> {
   // A run that's beyond doubt was timed over the whole track, and is surely its athlete's own.
   claim result.is_empty()
-    == (is_well_timed(run, track)
-      and not has_odd_start(run, track)
+    == (is_well_timed(run, track, rulings.confirms(run))
+      and (rulings.confirms(run) or not has_odd_start(run, track))
       and is_name_sure
       and not is_contested)
 
@@ -193,8 +218,11 @@ fn doubts_about(run: Run, track: Track, is_contested: Bool, is_name_sure: Bool) 
   if run.last().gate != track.finish() { doubts.push(:missed_finish) }
   if track.positions.size - run.breaks.size > 1 { doubts.push(:missed_gates) }
   if run.first().duration == max_duration { doubts.push(:stood_in_beam) }
-  if has_odd_start(run, track) { doubts.push(:odd_start) }
-  if motion.is_walkers_length(run.last()) { doubts.push(:slow_finish) }
+  if not rulings.confirms(run) {
+    if has_odd_start(run, track) { doubts.push(:odd_start) }
+    if motion.is_walkers_length(run.last()) { doubts.push(:slow_finish) }
+  }
+
   if is_contested { doubts.push(:contested) }
   if not is_name_sure { doubts.push(:unsure_name) }
   doubts

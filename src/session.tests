@@ -1,10 +1,13 @@
 import ./ruling_file { Ruling }
-import ./samples { hit, in_time_order, sprint, thirty_metres, track_of, without_gate }
+import ./samples { hit, in_time_order, sprint, thirty_metres, track_of, walk_back, without_gate }
 import ./track { sprint_speeds }
 
 fn session_of(given: [Break], names: [Str], rows: [Ruling] = []) -> Session {
   starters = names.map(athlete => Starter { athlete, start: none })
-  ruled = Rulings(rows, thirty_metres()) catch _ { panic("these rulings don't clash") }
+  ruled = Rulings(rows, thirty_metres(), sprint_speeds) catch _ {
+    panic("these rulings don't clash")
+  }
+
   Session(in_time_order(given), starters, thirty_metres(), sprint_speeds, ruled)
 }
 
@@ -64,4 +67,67 @@ test "a dropped bystander is no rival, and makes no hand of the sprinter" {
   found = session_of(sprint(1000) + [bystander], ["Keisha"], [drop([bystander])])
   expect found.attempts == session_of(sprint(1000), ["Keisha"]).attempts
   expect found.discards == [Discard { event: bystander, reason: :dropped }]
+}
+
+fn confirm(given: [Break]) -> Ruling { Ruling { line: 2, verdict: :confirm, breaks: given } }
+
+test "confirming a run settles a rival, an odd start and a slow finish" {
+  (run, others, doubt) = each<(List<Break>, List<Break>, Doubt)>(
+    (sprint(0), [hit(0, 400, 100)], Doubt.contested),
+    ([hit(0, 700, 200)] + sprint(0)[1..], [], Doubt.odd_start),
+    (List.filled_by(4, gate => hit(gate, 3000 * gate, 85)), [], Doubt.slow_finish),
+  )
+  expect doubts_of(run + others) == [doubt]
+  expect doubts_of(run + others, [confirm(run)]) == []
+}
+
+test "it leaves every other doubt" {
+  (run, doubt) = each(
+    (without_gate(sprint(0), 0), Doubt.missed_start),
+    (without_gate(sprint(0), 3), Doubt.missed_finish),
+    (without_gate(without_gate(sprint(0), 1), 2), Doubt.missed_gates),
+    ([Break { gate: 0, tick: 0, duration: 4095 }] + sprint(0)[1..], Doubt.stood_in_beam),
+  )
+  expect doubts_of(run, [confirm(run)]) == [doubt]
+  expect session_of(run, [], [confirm(run)]).attempts[0].doubts == [doubt, :unsure_name]
+}
+
+test "a confirmed run may have a hand and a walker's break" {
+  run: List<Break> = [hit(0, 14_000, 5), walk_back(0)[2], hit(2, 17_200, 30), hit(3, 18_400, 28)]
+  given = walk_back(0) + without_gate(run, 1)
+  found = session_of(given, ["Keisha"], [confirm(run)])
+  expect found.attempts
+    == [Attempt { run: Run(run), row: 0, athlete: "Keisha", is_confirmed: true, doubts: [] }]
+  expect found.discards
+    == without_gate(walk_back(0), 1).map(event => Discard { event, reason: :walking_back })
+}
+
+test "confirming either of two close runs clears both" {
+  given = sprint(0) + sprint(400)
+  expect session_of(given, ["Keisha", "Dane"]).attempts.map(attempt => attempt.doubts)
+    == [[:contested], [:contested]]
+  found = session_of(given, ["Keisha", "Dane"], [confirm(sprint(each(0, 400)))])
+  expect found.attempts.map(attempt => attempt.run.breaks) == [sprint(0), sprint(400)]
+  expect found.attempts.all(attempt => attempt.doubts.is_empty())
+}
+
+test "a briefer break beside a confirmed one is still a hand, or may be one" {
+  (lasting, breaks_kept, doubts) = each<(Int, Int, List<Doubt>)>((60, 3, []), (45, 4, [:contested]))
+  ahead = sprint(0)[..2] + [hit(2, 3360, lasting), hit(3, 4200, 28)]
+  behind = session_of(ahead + sprint(400), ["Keisha", "Dane"], [confirm(ahead)]).attempts[1]
+  expect behind.run.breaks.size == breaks_kept and behind.doubts == doubts
+}
+
+test "confirming a run doesn't change its turn, even if another left on the same tick" {
+  // Going by its one section, this run left with the other.
+  part: List<Break> = [hit(2, 6000, 30), hit(3, 9000, 30)]
+  rows = each<List<Ruling>>(
+    [confirm(part)],
+    [confirm(sprint(0))],
+    [confirm(part), confirm(sprint(0))],
+    [confirm(sprint(0)), confirm(part)],
+    [],
+  )
+  expect session_of(sprint(0) + part, [], rows).attempts.map(attempt => attempt.run.breaks)
+    == [sprint(0), part]
 }

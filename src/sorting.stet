@@ -57,8 +57,9 @@ pub fn sort(
 
   kept = given.filter(event => not rulings.dropped.has(event))
   timeline = Timeline(kept)
-  var hand_breaks = Set.of(kept.filter(event => hands.is_hand(event, timeline)))
-  bodies = kept.filter(event => not hand_breaks.has(event))
+  unruled = kept.filter(event => not rulings.confirmed.has(event))
+  var hand_breaks = Set.of(unruled.filter(event => hands.is_hand(event, timeline)))
+  bodies = unruled.filter(event => not hand_breaks.has(event))
 
   // Walkers go first, so that one who crosses the start line isn't taken for a run's start.
   sprinting = Motion.sprint(track, speeds)
@@ -67,8 +68,11 @@ pub fn sort(
     hand_breaks.extend(hands.at_end_of_walk(walk, timeline, track))
   }
 
-  others = bodies.filter(event => not walks.taken.has(event) and not hand_breaks.has(event))
-  sprints = Trails.find(others, sprinting)
+  others = kept.filter(event => {
+    rulings.confirmed.has(event) or not (walks.taken.has(event) or hand_breaks.has(event))
+  })
+
+  sprints = Trails.find(others, sprinting, rulings)
 
   // Without this step, the proof that runs have only recorded breaks needs a long search.
   prove every event in sprints.taken { given.has(event) }

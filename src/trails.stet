@@ -1,6 +1,7 @@
 // Links breaks into trails. A trail is one person's breaks, at two or more gates.
 import ./breaks { Break, Gate }
 import ./motion { Gait, Motion }
+import ./rulings { Rulings }
 import ./timeline { Timeline }
 
 pub type Trails {
@@ -18,17 +19,23 @@ pub spec fn goes_onward(trail: [Break], gait: Gait) -> Bool {
   every i in 1..trail.size { gait.is_onward(trail[i - 1], trail[i]) }
 }
 
-// Trails that pass more gates are taken first, so that a stray break can't steal part of one.
-pub fn Trails.find(bodies: [Break], motion: Motion) -> Trails {
+// Trails that pass more gates are taken first, so that a stray break can't steal part of one. A
+// confirmed run is taken in the same turn as it would have been found, which settles any tie in the
+// running order.
+pub fn Trails.find(bodies: [Break], motion: Motion, rulings: Rulings = Rulings.empty()) -> Trails {
   claim result.gait == motion.gait
   claim every given in result.taken { bodies.has(given) }
 
-  timeline = Timeline(bodies)
+  timeline = Timeline(bodies.filter(event => not rulings.confirmed.has(event)))
   var trails = Trails { gait: motion.gait }
   for wanted in reverse 2..motion.track.positions.size + 1 {
     for first in bodies {
       if trails.taken.has(first) { continue }
-      trail = follow(first, timeline, trails.taken, motion)
+      trail = match rulings.confirmed.get(first) {
+        some(run) => copy run.breaks
+        none => follow(first, timeline, trails.taken, motion)
+      }
+
       if trail.size >= wanted { trails.add(trail) }
     }
   }
