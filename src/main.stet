@@ -92,7 +92,9 @@ fn work_out(given: [Break], starters: [Starter], options: Runs) -> Session {
   text = io.read_text(file.path())
   {
     ruled = Rulings(ruling_file.parse(text, given, track), track, speeds)
-    Session(given, starters, track, speeds, ruled)
+    found = Session(given, starters, track, speeds, ruled)
+    ruled.check_voids(found.attempts.map(attempt => attempt.run), track)
+    found
   } catch e {
     fail bad_input(file, "{e}")
   }

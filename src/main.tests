@@ -497,3 +497,133 @@ test "a run that's too slow can be confirmed only with a lower --min-speed" with
     expect run_ruled(rulings, "--min-speed 0.5").stdout.contains(" 38.1000\n  confirmed by the")
   })
 }
+
+test "a false start that's voided sets no best" with scenarios {
+  rulings = """
+    ruling,breaks,why
+    drop,0@92000,a bystander
+    drop,20@450000 30@481000,
+    void,20@729000,false start
+
+    """
+  stdout = """
+    Run 1 at 0:10: Ann
+       gate    tick  seconds   m/s
+        0 m  100000
+       10 m  118000   1.8000  5.56
+       20 m  130000   1.2000  8.33
+       30 m  141000   1.1000  9.09
+      total           4.1000
+      personal best, the first over this distance
+
+    Run 2 at 0:40: Bo
+       gate    tick  seconds   m/s
+        0 m  400000
+       10 m  418000   1.8000  5.56
+       20 m
+       30 m
+      total           1.8000        only 0 m to 10 m
+      doubtful: the finish gate missed it
+      doubtful: more than one gate missed it
+
+    Run 3 at 1:10: Cy
+       gate    tick  seconds   m/s
+        0 m  700000
+       10 m  717000   1.7000  5.88
+       20 m  729000   1.2000  8.33
+       30 m  739500   1.0500  9.52
+      total           3.9500
+      doubtful: voided by the coach
+
+    Discarded:
+        at  gate    tick  lasted  reason
+      0:09   0 m   92000  0.2000  dropped by the coach
+      0:09   0 m   99400  0.0200  hand
+      0:11  10 m  117700  0.0130  hand
+      0:45  20 m  450000  0.0700  dropped by the coach
+      0:48  30 m  481000  0.0850  dropped by the coach
+
+    """
+  with_day(() => {
+    expect run_ruled(rulings) == CommandResult { stdout }
+    expect read_file("bests") == "{cys_old_best}Ann,0.00,30.00,4.1000\n"
+  })
+}
+
+test "a confirmed run can be voided, twice, and before it's confirmed" with scenarios {
+  rulings = """
+    ruling,breaks
+    void,30@481000
+    confirm,10@717000 20@729000 30@739500
+    confirm,0@400000 10@418000 20@450000 30@481000
+    drop,20@130000 0@92000
+    void,0@400000
+
+    """
+  stdout = """
+    Run 1 at 0:10: Ann
+       gate    tick  seconds   m/s
+        0 m  100000
+       10 m  118000   1.8000  5.56
+       20 m
+       30 m  141000   2.3000  8.70  from 10 m
+      total           4.1000
+      personal best, the first over this distance
+
+    Run 2 at 0:40: Bo
+       gate    tick  seconds   m/s
+        0 m  400000
+       10 m  418000   1.8000  5.56
+       20 m  450000   3.2000  3.13
+       30 m  481000   3.1000  3.23
+      total           8.1000
+      confirmed by the coach
+      doubtful: voided by the coach
+
+    Run 3 at 1:11: Cy
+       gate    tick  seconds   m/s
+        0 m
+       10 m  717000
+       20 m  729000   1.2000  8.33
+       30 m  739500   1.0500  9.52
+      total           2.2500        only 10 m to 30 m
+      confirmed by the coach
+      doubtful: the start gate missed it
+
+    Discarded:
+        at  gate    tick  lasted  reason
+      0:09   0 m   92000  0.2000  dropped by the coach
+      0:09   0 m   99400  0.0200  hand
+      0:11  10 m  117700  0.0130  hand
+      0:13  20 m  130000  0.0300  dropped by the coach
+      1:10   0 m  700000  0.0880  fits no run
+
+    """
+  with_day(() => {
+    expect run_ruled(rulings) == CommandResult { stdout }
+    expect read_file("bests") == "{cys_old_best}Ann,0.00,30.00,4.1000\n"
+  })
+}
+
+test "a void of a break that's in no run is refused, and nothing is saved" with scenarios {
+  // These are a hand, a dropped break, and one that the drop leaves by itself.
+  (dropped, voided) = each(
+    ("0@92000", "10@117700"),
+    ("0@92000", "0@92000"),
+    ("0@700000 10@717000 20@729000", "30@739500"),
+  )
+  with_day(() => {
+    expect run_ruled("ruling,breaks\ndrop,{dropped}\nvoid,{voided}\n")
+      == refused(1, "rulings: line 3: {voided} is in no run, so it can't be voided")
+    expect read_file("bests") == cys_old_best
+  })
+}
+
+test "a best that was saved before its run was voided stays saved" with scenarios {
+  with_day(() => {
+    expect run_command(day_command).exit_code == 0
+    expect run_ruled("ruling,breaks\nvoid,0@700000\n").stdout
+      .contains(" 3.9500\n  doubtful: voided by the coach\n\n")
+    expect read_file("bests") == "{bests_header}Cy,0.00,30.00,3.9500\n"
+  })
+}

@@ -6,7 +6,7 @@ import ./sheet { Invalid, next_filled }
 import ./timeline { Timeline }
 import ./track { Hundredths, Track }
 
-pub type Verdict = drop | confirm
+pub type Verdict = drop | confirm | void
 
 // One row of the file, with its breaks in the order that they were written.
 pub data Ruling { line: Size, verdict: Verdict, breaks: List<Break> }
@@ -58,7 +58,7 @@ fn find_break(word: Str, line: Size, recorded: Timeline, track: Track) -> Break 
 
 fn Columns.read(self, row: [Text], line: Size, recorded: Timeline, track: Track) -> Ruling {
   verdict = Verdict.from_name(as_keyword(row.get(@ruling) else ""))
-    else fail Invalid { line, problem: "a ruling must be drop or confirm" }
+    else fail Invalid { line, problem: "a ruling must be drop, confirm or void" }
   words = unicode.words(row.get(@breaks) else "")
   if words.is_empty() { fail Invalid { line, problem: "the ruling has no breaks" } }
   if any column in @width..row.size { row[column].has('@') } {

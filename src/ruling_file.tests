@@ -46,7 +46,7 @@ fn refusal_of_row(row: Str) -> Text? { refusal_of("ruling,breaks\ndrop,30@52000\
 
 test "a row is refused if its ruling is unknown, or if breaks are missing or would be lost" {
   expect refusal_of_row(each("keep,0@10000", ",0@10000", "drop 0@10000", ",,why"))
-    == "line 4: a ruling must be drop or confirm"
+    == "line 4: a ruling must be drop, confirm or void"
   expect refusal_of_row(each("drop", "drop,", "drop, ")) == "line 4: the ruling has no breaks"
   expect refusal_of_row("drop,0@10000,20@40500")
     == "line 4: breaks must be separated by spaces, and not commas"

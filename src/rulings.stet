@@ -9,11 +9,14 @@ import ./track { Speeds, Track, metres_text }
 pub type Rulings {
   pub readonly dropped: Set<Break> = Set(),
   pub readonly confirmed: Map<Break, Run> = Map(),  // Each break leads to its whole run.
+  pub readonly voided: Map<Break, Size> = Map(),    // Each has a line that names it.
 }
 
 pub fn Rulings.empty() -> Rulings { Rulings {} }
 
 pub fn Rulings.confirms(self, run: Run) -> Bool { @confirmed.has(run.first()) }
+
+pub fn Rulings.voids(self, run: Run) -> Bool { run.breaks.any(event => @voided.has(event)) }
 
 pub fn Rulings.new(rows: [Ruling], track: Track, speeds: Speeds) -> Rulings {
   var rulings = Rulings {}
@@ -22,9 +25,10 @@ pub fn Rulings.new(rows: [Ruling], track: Track, speeds: Speeds) -> Rulings {
 }
 
 fn Rulings.add(edit self, row: Ruling, track: Track, speeds: Speeds) {
-  @check_unnamed(row, track)
+  if row.verdict is not :void { @check_unnamed(row, track) }
   match row.verdict {
     :drop => @dropped.extend(row.breaks)
+    :void => for event in row.breaks { @voided[event] = row.line }
     :confirm => {
       run = as_run(row, track, speeds)
       for event in row.breaks { @confirmed[event] = run }
@@ -62,6 +66,16 @@ fn as_run(row: Ruling, track: Track, speeds: Speeds) -> Run {
   }
 
   Run(row.breaks)
+}
+
+// Whether a voided break is in a run isn't known until the other rulings have been applied.
+pub fn Rulings.check_voids(self, found: [Run], track: Track) {
+  in_runs = Set.of(found.flat_map(run => run.breaks))
+  for event, line in @voided {
+    if not in_runs.has(event) {
+      fail Invalid { line, problem: "{label(event, track)} is in no run, so it can't be voided" }
+    }
+  }
 }
 
 fn label(event: Break, track: Track) -> Text {

@@ -18,6 +18,7 @@ pub table Doubt | description: Str {
   slow_finish   | "its last break could be a walker's"
   contested     | "its breaks could be matched another way"
   unsure_name   | "the start list doesn't match the runs here"
+  voided        | "voided by the coach"
 }
 
 // `row` is the position in the start list that `athlete` came from.
@@ -55,8 +56,8 @@ pub fn Session.new(
     }
   }
 
-  // So is one that's contested, starts oddly or has no sure name, and no other run is. A confirmed
-  // run may start oddly.
+  // So is one that's contested, starts oddly, is voided or has no sure name, and no other run is.
+  // A confirmed run may start oddly.
   claim every index, attempt in result.attempts {
     attempt.doubts.is_empty()
       == (is_well_timed(attempt.run, track, rulings.confirms(attempt.run))
@@ -67,6 +68,7 @@ pub fn Session.new(
           speeds,
           rulings,
         )[index]
+        and not rulings.voids(attempt.run)
         and attempt.row is some(row)
         and pairings_in(sorting.sort(given, track, speeds, rulings), starters, track)
           .has(Pairing { starter: row, run: index, is_sure: true }))
@@ -211,7 +213,8 @@ fn doubts_about(
     == (is_well_timed(run, track, rulings.confirms(run))
       and (rulings.confirms(run) or not has_odd_start(run, track))
       and is_name_sure
-      and not is_contested)
+      and not is_contested
+      and not rulings.voids(run))
 
   var doubts = List<Doubt>()
   if run.first().gate != 0 { doubts.push(:missed_start) }
@@ -225,6 +228,7 @@ fn doubts_about(
 
   if is_contested { doubts.push(:contested) }
   if not is_name_sure { doubts.push(:unsure_name) }
+  if rulings.voids(run) { doubts.push(:voided) }
   doubts
 }
 

@@ -131,3 +131,15 @@ test "confirming a run doesn't change its turn, even if another left on the same
   expect session_of(sprint(0) + part, [], rows).attempts.map(attempt => attempt.run.breaks)
     == [sprint(0), part]
 }
+
+fn void(given: [Break]) -> Ruling { Ruling { line: 2, verdict: :void, breaks: given } }
+
+test "a void by any of a run's breaks adds one last doubt, and changes nothing else" {
+  given = sprint(0) + sprint(400) + sprint(9000)
+  names = ["Keisha", "Dane", "Ann"]
+  var expected = session_of(given, names)
+  expected.attempts[0].doubts = [:contested, :voided]
+  named = each(sprint(0))
+  rows = each<List<Ruling>>([void([named])], [void([named, named]), void(sprint(0))])
+  expect session_of(given, names, rows) == expected
+}
