@@ -1,9 +1,12 @@
 // These tests run the real main, and the real C code, on a simulated machine.
+import random
 import server/scenarios {
   CommandResult, check_all_or_nothing, check_concurrent, read_file, run_command, write_file,
 }
 import ./drawn { Drawn, draw }
+import ./drawn_rulings { as_csv, draw_rulings, is_section, named_by, session_under }
 import ./legacy { Legacy }
+import ./ruling_file { Ruling, Verdict }
 
 const events = "gate,tick,duration\n0,50000,900\n1,68500,350\n2,80500,300\n"
 
@@ -298,6 +301,12 @@ test "whatever fails, the bests are the old ones or the new ones" with scenarios
 
 // Packs a drawn session with the C writer, and returns what the runs command prints for it.
 fn report_of(drawn: Drawn) -> Text {
+  ran = run_drawn(drawn, "")
+  expect ran.exit_code == 0 and ran.stderr == ""
+  ran.stdout
+}
+
+fn run_drawn(drawn: Drawn, options: Str) -> CommandResult {
   rows = drawn.given.map(event => "{event.gate},{event.tick},{event.duration}\n")
   write_file("rows", "gate,tick,duration\n{rows.join("")}")
   starters = drawn.starters.map(starter => {
@@ -306,26 +315,29 @@ fn report_of(drawn: Drawn) -> Text {
 
   write_file("list", "athlete,start\n{starters.join("")}")
   expect run_command("pack rows --out dump") == CommandResult {}
-  ran = run_command("runs dump --gates {drawn.metres.join(",")} --start-list list --bests bests")
-  expect ran.exit_code == 0 and ran.stderr == ""
-  ran.stdout
+  gates = drawn.metres.join(",")
+  run_command("runs dump --gates {gates} --start-list list --bests bests {options}")
+}
+
+fn check_saved_bests(printed: report.Printed) {
+  var quickest = Map<Text, Int>()
+  for shown in printed.runs {
+    is_doubtful = shown.remarks.any(remark => remark.starts_with("doubtful"))
+    is_best = not is_doubtful and shown.total < (quickest.get(shown.name) else Int.max_value())
+    expect shown.remarks.any(remark => remark.starts_with("personal best")) == is_best
+    if is_best { quickest[shown.name] = shown.total }
+  }
+
+  text = read_file("bests") else panic("the bests should be saved")
+  saved = text.lines()[1..].map(line => line.split(',').list())
+  expect saved.map(cells => "{cells[0]}") == quickest.keys()
+  expect saved.map(cells => report.ticks_in(cells[3])) == quickest.values()
 }
 
 test "the saved bests are the quickest totals printed without a doubt" (seed: Int) with scenarios {
   drawn = draw(seed)
   scenarios.run(main, autostart: false, () => {
-    var quickest = Map<Text, Int>()
-    for shown in report.check_report(report_of(drawn), drawn).runs {
-      is_doubtful = shown.remarks.any(remark => remark.starts_with("doubtful"))
-      is_best = not is_doubtful and shown.total < (quickest.get(shown.name) else Int.max_value())
-      expect shown.remarks.any(remark => remark.starts_with("personal best")) == is_best
-      if is_best { quickest[shown.name] = shown.total }
-    }
-
-    text = read_file("bests") else panic("the bests should be saved")
-    saved = text.lines()[1..].map(line => line.split(',').list())
-    expect saved.map(cells => "{cells[0]}") == quickest.keys()
-    expect saved.map(cells => report.ticks_in(cells[3])) == quickest.values()
+    check_saved_bests(report.check_report(report_of(drawn), drawn))
   })
 }
 
@@ -625,5 +637,73 @@ test "a best that was saved before its run was voided stays saved" with scenario
     expect run_ruled("ruling,breaks\nvoid,0@700000\n").stdout
       .contains(" 3.9500\n  doubtful: voided by the coach\n\n")
     expect read_file("bests") == "{bests_header}Cy,0.00,30.00,3.9500\n"
+  })
+}
+
+// Returns the lines at which a file may be refused. The header is line 1.
+fn wrong_lines(rows: [Ruling], drawn: Drawn) -> List<Int> {
+  var wrong = List<Int>(), named = List<Break>()
+  for index, row in rows {
+    if row.verdict is not :void { named.extend(row.breaks) }
+    is_repeat =
+      row.verdict is not :void and row.breaks.any(event => named.count(other => other == event) > 1)
+    is_run = row.breaks.size >= 2
+      and every i in 1..row.breaks.size { is_section(row.breaks[i - 1], row.breaks[i], drawn) }
+    if row.breaks.is_empty() or is_repeat or (row.verdict is :confirm and not is_run) {
+      wrong.push(index + 2)
+    }
+  }
+
+  if not wrong.is_empty() { return wrong }
+  others = rows.filter(row => row.verdict is not :void)
+  in_runs = session_under(others, drawn).attempts.flat_map(attempt => attempt.run.breaks)
+  for index, row in rows {
+    if row.verdict is :void and not row.breaks.all(event => in_runs.has(event)) {
+      wrong.push(index + 2)
+    }
+  }
+
+  wrong
+}
+
+fn as_shown(given: [Break]) -> List<(Int, Int)> {
+  given.map(event => (Int(event.gate), Int(event.tick)))
+}
+
+test "every ruling is obeyed, or the file is refused at a wrong line" (seed: Int) with scenarios {
+  drawn = draw(seed)
+  var rng = random.new(seed)
+  var rows = draw_rulings(edit rng, drawn)
+  if rng.chance(0.5) {
+    breaks = drawn.given.filter(_ => rng.below(drawn.given.size) < 2)
+    rows.insert(rng.below(rows.size + 1), Ruling {
+      line: 0,
+      verdict: Verdict.all[rng.below(3)],
+      breaks,
+    })
+  }
+
+  scenarios.run(main, autostart: false, () => {
+    write_file("rulings", as_csv(rows, drawn))
+    ran = run_drawn(drawn, "--rulings rulings")
+    wrong = wrong_lines(rows, drawn)
+    if not wrong.is_empty() {
+      expect ran.exit_code == 1 and ran.stdout == "" and read_file("bests") is none
+      expect wrong.any(line => ran.stderr.starts_with("sprintgate: rulings: line {line}: "))
+      return
+    }
+
+    expect ran.exit_code == 0 and ran.stderr == ""
+    printed = report.check_report(ran.stdout, drawn)
+    check_saved_bests(printed)
+    expect as_shown(named_by(:drop, rows)).all(place => printed.discards.has(place))
+    expect ran.stdout.count("dropped by the coach\n") == named_by(:drop, rows).size
+    confirmed = printed.runs.filter(shown => shown.remarks.first() == "confirmed by the coach")
+    expect Set.of(confirmed.map(shown => shown.passed))
+      == Set.of(rows.filter(row => row.verdict is :confirm).map(row => as_shown(row.breaks)))
+    for shown in printed.runs {
+      expect (shown.remarks.last() == "doubtful: voided by the coach")
+        == as_shown(named_by(:void, rows)).any(place => shown.passed.has(place))
+    }
   })
 }

@@ -1,3 +1,6 @@
+import random
+import ./drawn { Drawn, draw }
+import ./drawn_rulings { draw_rulings, named_by, session_under }
 import ./ruling_file { Ruling }
 import ./samples { hit, in_time_order, sprint, thirty_metres, track_of, walk_back, without_gate }
 import ./track { sprint_speeds }
@@ -142,4 +145,84 @@ test "a void by any of a run's breaks adds one last doubt, and changes nothing e
   named = each(sprint(0))
   rows = each<List<Ruling>>([void([named])], [void([named, named]), void(sprint(0))])
   expect session_of(given, names, rows) == expected
+}
+
+fn check_drops(rows: [Ruling], drawn: Drawn) {
+  dropped = named_by(:drop, rows)
+  var found = session_under(rows, drawn)
+  expect found.discards.filter(discard => discard.reason is :dropped).map(discard => discard.event)
+    == drawn.given.filter(event => dropped.has(event))
+
+  found.discards.retain(discard => discard.reason is not :dropped)
+  unrecorded = Drawn { ..drawn, given: drawn.given.filter(event => not dropped.has(event)) }
+  expect found == session_under(rows.filter(row => row.verdict is not :drop), unrecorded)
+}
+
+fn check_confirms(rows: [Ruling], drawn: Drawn) {
+  found = session_under(rows, drawn)
+  confirmed = found.attempts.filter(attempt => attempt.is_confirmed)
+  expect Set.of(confirmed.map(attempt => attempt.run.breaks))
+    == Set.of(rows.filter(row => row.verdict is :confirm).map(row => row.breaks))
+  for attempt in confirmed {
+    expect not attempt.doubts.any(doubt => doubt is :contested | :odd_start | :slow_finish)
+  }
+
+  // Unless a confirmed break may be the body to some hand, the rest is as if it had been dropped.
+  held = named_by(:confirm, rows)
+  rest = drawn.given.filter(event => not held.has(event))
+  if held.any(body => rest.any(event => could_be_its_hand(event, body))) { return }
+  without = session_under(rows.filter(row => row.verdict is not :confirm) + [drop(held)], drawn)
+  expect unnamed(found.attempts.filter(attempt => not attempt.is_confirmed))
+    == unnamed(without.attempts)
+  expect found.discards == without.discards.filter(discard => not held.has(discard.event))
+}
+
+// A break under 12 ms is a hand wherever it is.
+fn could_be_its_hand(event: Break, body: Break) -> Bool {
+  event.gate == body.gate
+    and 120 <= event.duration < body.duration
+    and (event.tick - body.tick).abs() <= 3 * body.duration
+}
+
+fn unnamed(attempts: [Attempt]) -> List<(Run, List<Doubt>)> {
+  attempts.map(attempt => (attempt.run, attempt.doubts.filter(doubt => doubt is not :unsure_name)))
+}
+
+fn check_voids(rows: [Ruling], drawn: Drawn) {
+  var expected = session_under(rows.filter(row => row.verdict is not :void), drawn)
+  for edit attempt in expected.attempts {
+    if named_by(:void, rows).any(event => attempt.run.breaks.has(event)) {
+      attempt.doubts.push(:voided)
+    }
+  }
+
+  expect session_under(rows, drawn) == expected
+}
+
+fn check_rulings(seed: Int) -> Session {
+  drawn = draw(seed)
+  var rng = random.new(seed)
+  var rows = draw_rulings(edit rng, drawn)
+  check_drops(rows, drawn)
+  check_confirms(rows, drawn)
+  check_voids(rows, drawn)
+
+  found = session_under(rows, drawn)
+  rng.shuffle(edit rows)
+  expect session_under(rows, drawn) == found
+  found
+}
+
+test "each ruling does just what it says, in any order" (seed: Int) { _ = check_rulings(seed) }
+
+test "so do those of a thousand sessions, which have every mix of rulings between them" {
+  sessions = List.filled_by(1000, seed => check_rulings(seed))
+  expect sessions.count(found => found.discards.any(discard => discard.reason is :dropped)) >= 50
+  attempts = sessions.flat_map(found => found.attempts)
+  for is_confirmed in [false, true] {
+    for doubts in [List<Doubt>(), [:voided], [:unsure_name, :voided]] {
+      expect attempts.count(found => found.is_confirmed == is_confirmed and found.doubts == doubts)
+        >= 10
+    }
+  }
 }
