@@ -26,3 +26,24 @@ BEGIN {
 [ "$(grep -c 'hand$' report)" -eq 9285 ]
 [ "$(grep -c 'walking back$' report)" -eq 28000 ]
 [ "$(grep -c ',0.00,30.00,4.2000$' bests.csv)" -eq 7000 ]
+
+# A ruling on every break but the flickers and the hands: each walk is dropped, each run is
+# confirmed, and every other one is voided too.
+awk 'function at(metres, after) { return sprintf("%d@%.0f ", metres, start + after) }
+BEGIN {
+  print "ruling,breaks"
+  for (run = 6999; run >= 0; run--) {
+    start = run * 600000
+    if (run % 2) print "void," at(20, 31300)
+    print "confirm," at(0, 800) at(10, 19300) at(20, 31300) at(30, 42800)
+    for (gate = 0; gate < 4; gate++) print "drop," at(10 * gate, 400000 - gate * 80000)
+  }
+}' > rulings.csv
+
+"$PROGRAM" runs full.dump --gates 0,10,20,30 --start-list list.csv --rulings rulings.csv \
+  --bests ruled.csv > report
+[ "$(grep -c 'confirmed by the coach$' report)" -eq 7000 ]
+[ "$(grep -c 'voided by the coach$' report)" -eq 3500 ]
+[ "$(grep -c 'dropped by the coach$' report)" -eq 28000 ]
+[ "$(grep -c 'hand$' report)" -eq 9285 ]
+[ "$(grep -c ',0.00,30.00,4.2000$' ruled.csv)" -eq 3500 ]
