@@ -8,7 +8,6 @@ import ./breaks { Break }
 import ./dump
 import ./report
 import ./ruling_file
-import ./rulings { Rulings }
 import ./session { Session }
 import ./start_list { Starter }
 import ./track { MetresPerSecond, Speeds, Track, sprint_speeds }
@@ -22,6 +21,15 @@ claim never uses files except [io.read, io.read_text, io.update, pack]
 // A refused start list gets no report, and leaves the file of bests as it was.
 claim before report.render(_, _, _) { start_list.parse returned _ }
 claim before io.update(_, _) { start_list.parse returned _ }
+
+// So do refused rulings. What's shown and recorded is the session that obeys them.
+claim before report.render(shown, _, _) { last work_out(_, _, _) returned found and found == shown }
+
+claim before update_bests(_, recorded) {
+  last work_out(_, _, _) returned found and found == recorded
+}
+
+claim before io.update(_, _) { work_out returned _ }
 
 // Reads the memory dumps of sprint timing gates.
 type Command =
@@ -85,17 +93,15 @@ fn load_start_list(file: cli.File) -> List<Starter> {
 
 fn work_out(given: [Break], starters: [Starter], options: Runs) -> Session {
   proved require every event in given { event.gate <= options.gates.finish() }
+  claim if succeeds and options.rulings is not none {
+    last ruling_file.parse(_, _, _) returned rows and every row in rows { result.obeys(row) }
+  }
 
   track = options.gates
   speeds = Speeds { slowest: options.min_speed, fastest: options.max_speed }
   file = options.rulings else return Session(given, starters, track, speeds)
   text = io.read_text(file.path())
-  {
-    ruled = Rulings(ruling_file.parse(text, given, track), track, speeds)
-    found = Session(given, starters, track, speeds, ruled)
-    ruled.check_voids(found.attempts.map(attempt => attempt.run), track)
-    found
-  } catch e {
+  (Session.under(ruling_file.parse(text, given, track), given, starters, track, speeds)) catch e {
     fail bad_input(file, "{e}")
   }
 }

@@ -46,6 +46,8 @@ fn parse_place(word: Str) -> (Hundredths, Int)? {
 }
 
 fn find_break(word: Str, line: Size, recorded: Timeline, track: Track) -> Break {
+  claim if succeeds { recorded.has(result) }
+
   (distance, tick) = parse_place(word)
     else fail Invalid { line, problem: "a break must be like 10@118000, and not {word}" }
   if track.positions.find_where(position => position == distance) is some(gate)
@@ -57,6 +59,10 @@ fn find_break(word: Str, line: Size, recorded: Timeline, track: Track) -> Break 
 }
 
 fn Columns.read(self, row: [Text], line: Size, recorded: Timeline, track: Track) -> Ruling {
+  claim if succeeds {
+    every event in result.breaks { recorded.has(event) }
+  }
+
   verdict = Verdict.from_name(as_keyword(row.get(@ruling) else ""))
     else fail Invalid { line, problem: "a ruling must be drop, confirm or void" }
   words = unicode.words(row.get(@breaks) else "")
@@ -70,6 +76,12 @@ fn Columns.read(self, row: [Text], line: Size, recorded: Timeline, track: Track)
 
 // The dump's breaks have to be in order of time.
 pub fn parse(text: Str, given: [Break], track: Track) -> List<Ruling> {
+  claim if succeeds {
+    every row in result {
+      every event in row.breaks { given.has(event) }
+    }
+  }
+
   var rows = csv.reader(text, ',')
   columns = read_header(edit rows)
   recorded = Timeline(given)

@@ -1,6 +1,6 @@
 // What the coach has ruled, checked so that no two rulings clash.
 import ./breaks { Break }
-import ./ruling_file { Ruling }
+import ./ruling_file { Ruling, Verdict }
 import ./runs { Run }
 import ./sheet { Invalid }
 import ./track { Speeds, Track, metres_text }
@@ -11,6 +11,12 @@ pub type Rulings {
   pub readonly confirmed: Map<Break, Run> = Map(),  // Each break leads to its whole run.
   pub readonly voided: Map<Break, Size> = Map(),    // Each has a line that names it.
 }
+  // A confirmed break isn't dropped, and is in just one confirmed run.
+  claim every event, run in @confirmed {
+    not @dropped.has(event)
+      and run.breaks.has(event)
+      and every other in run.breaks { @confirmed.get(other) == run }
+  }
 
 pub fn Rulings.empty() -> Rulings { Rulings {} }
 
@@ -19,24 +25,79 @@ pub fn Rulings.confirms(self, run: Run) -> Bool { @confirmed.has(run.first()) }
 pub fn Rulings.voids(self, run: Run) -> Bool { run.breaks.any(event => @voided.has(event)) }
 
 pub fn Rulings.new(rows: [Ruling], track: Track, speeds: Speeds) -> Rulings {
+  claim if succeeds { result.are_just(rows) }
+
   var rulings = Rulings {}
-  for row in rows { rulings.add(row, track, speeds) }
+  for done, row in rows {
+    invariant rulings.are_just(rows[..done])
+
+    rulings.add(row, track, speeds)
+  }
+
   rulings
 }
 
+pub spec fn is_named(event: Break, verdict: Verdict, rows: [Ruling]) -> Bool {
+  any row in rows { row.verdict == verdict and row.breaks.has(event) }
+}
+
+// No row is lost, and no ruling is made up.
+pub spec fn Rulings.are_just(self, rows: [Ruling]) -> Bool {
+  (every event: Break { @dropped.has(event) == is_named(event, :drop, rows) })
+    and (every event: Break { @voided.has(event) == is_named(event, :void, rows) })
+    and (every event: Break { @confirmed.has(event) == is_named(event, :confirm, rows) })
+    and every row in rows {
+      if row.verdict is :confirm { @has_run(row.breaks) }
+    }
+}
+
+pub spec fn Rulings.has_run(self, given: [Break]) -> Bool {
+  given.size >= 2 and @confirmed.get(given[0]) is some(run) and run.breaks == given
+}
+
 fn Rulings.add(edit self, row: Ruling, track: Track, speeds: Speeds) {
+  claim if succeeds {
+    every event: Break {
+      is_in_row = row.breaks.has(event)
+      @dropped.has(event) == ((old @dropped).has(event) or (row.verdict is :drop and is_in_row))
+        and @voided.has(event) == ((old @voided).has(event) or (row.verdict is :void and is_in_row))
+        and @confirmed.has(event)
+          == ((old @confirmed).has(event) or (row.verdict is :confirm and is_in_row))
+    }
+  }
+
+  claim every event, run in old @confirmed { @confirmed.get(event) == run }
+  claim if succeeds and row.verdict is :confirm { @has_run(row.breaks) }
+
   if row.verdict is not :void { @check_unnamed(row, track) }
   match row.verdict {
     :drop => @dropped.extend(row.breaks)
     :void => for event in row.breaks { @voided[event] = row.line }
-    :confirm => {
-      run = as_run(row, track, speeds)
-      for event in row.breaks { @confirmed[event] = run }
+    :confirm => @confirm(as_run(row, track, speeds))
+  }
+}
+
+fn Rulings.confirm(edit self, run: Run) {
+  proved require every event in run.breaks { not @dropped.has(event) and not @confirmed.has(event) }
+  claim every event: Break {
+    @confirmed.get(event) == if run.breaks.has(event) { run } else { (old @confirmed).get(event) }
+  }
+
+  for done, event in run.breaks {
+    invariant every other: Break {
+      @confirmed.get(other)
+        == if run.breaks[..done].has(other) { run } else { (old @confirmed).get(other) }
     }
+
+    @confirmed[event] = run
   }
 }
 
 fn Rulings.check_unnamed(self, row: Ruling, track: Track) {
+  claim if succeeds {
+    every event in row.breaks { not @dropped.has(event) and not @confirmed.has(event) }
+  }
+
   var seen = Set<Break>()
   for event in row.breaks {
     if @dropped.has(event) or @confirmed.has(event) or not seen.add(event) {
@@ -47,6 +108,8 @@ fn Rulings.check_unnamed(self, row: Ruling, track: Track) {
 }
 
 fn as_run(row: Ruling, track: Track, speeds: Speeds) -> Run {
+  claim if succeeds { result.breaks == row.breaks }
+
   line = row.line
   if row.breaks.size < 2 {
     fail Invalid { line, problem: "a run needs at least two breaks" }
@@ -70,6 +133,8 @@ fn as_run(row: Ruling, track: Track, speeds: Speeds) -> Run {
 
 // Whether a voided break is in a run isn't known until the other rulings have been applied.
 pub fn Rulings.check_voids(self, found: [Run], track: Track) {
+  claim succeeds == every event, _ in @voided { found.any(run => run.breaks.has(event)) }
+
   in_runs = Set.of(found.flat_map(run => run.breaks))
   for event, line in @voided {
     if not in_runs.has(event) {

@@ -3,6 +3,7 @@ import ./breaks { Break, max_duration, ticks_per_second }
 import ./motion { Motion }
 import ./naming { Departure, Pairing }
 import ./rivals
+import ./ruling_file { Ruling }
 import ./rulings { Rulings }
 import ./runs { Run }
 import ./sorting { Discard, Sorting }
@@ -33,6 +34,58 @@ pub data Attempt {
 // `absent` has the starters for whom no run was found.
 pub data Session { attempts: List<Attempt>, absent: List<Starter>, discards: List<Discard> }
 
+pub spec fn Session.obeys(self, row: Ruling) -> Bool {
+  match row.verdict {
+    :drop => every event in row.breaks { @drops(event) }
+    :confirm => @confirms(row.breaks)
+    :void => every event in row.breaks { @voids(event) }
+  }
+}
+
+spec fn Session.drops(self, event: Break) -> Bool {
+  (every attempt in @attempts { not attempt.run.breaks.has(event) })
+    and any discard in @discards { discard.event == event and discard.reason is :dropped }
+}
+
+spec fn Session.confirms(self, given: [Break]) -> Bool {
+  any attempt in @attempts { attempt.run.breaks == given and attempt.is_confirmed }
+}
+
+spec fn Session.voids(self, event: Break) -> Bool {
+  any attempt in @attempts {
+    attempt.run.breaks.has(event) and attempt.doubts.has(:voided)
+  }
+}
+
+// Works out a session in which every ruling is obeyed, or else fails.
+pub fn Session.under(
+  rows: [Ruling],
+  given: [Break],
+  starters: [Starter],
+  track: Track,
+  speeds: Speeds,
+) -> Session {
+  proved require every event in given { event.gate <= track.finish() }
+  proved require every row in rows {
+    every event in row.breaks { given.has(event) }
+  }
+
+  claim if succeeds {
+    every row in rows { result.obeys(row) }
+  }
+
+  ruled = Rulings(rows, track, speeds)
+  found = Session(given, starters, track, speeds, ruled)
+  ruled.check_voids(found.attempts.map(attempt => attempt.run), track)
+  prove every event, _ in ruled.voided { found.voids(event) }
+  prove every event in ruled.dropped { found.drops(event) }
+  prove every row in rows {
+    if row.verdict is :confirm { found.confirms(row.breaks) }
+  }
+
+  found
+}
+
 // The breaks have to be in order of time.
 pub fn Session.new(
   given: [Break],
@@ -42,6 +95,7 @@ pub fn Session.new(
   rulings: Rulings = Rulings.empty(),
 ) -> Session {
   proved require every event in given { event.gate <= track.finish() }
+  proved require every event, _ in rulings.confirmed { given.has(event) }
 
   // Naming and doubting change no run and no discard.
   claim result.attempts.map(attempt => attempt.run)
@@ -72,6 +126,23 @@ pub fn Session.new(
         and attempt.row is some(row)
         and pairings_in(sorting.sort(given, track, speeds, rulings), starters, track)
           .has(Pairing { starter: row, run: index, is_sure: true }))
+  }
+
+  // A dropped break is in no run, and a confirmed run has exactly its breaks.
+  claim every event in given {
+    if rulings.dropped.has(event) { result.drops(event) }
+  }
+
+  claim every _, run in rulings.confirmed { result.confirms(run.breaks) }
+
+  // Just the coach's own runs are marked as confirmed, and just those with a voided break as
+  // voided.
+  claim every attempt in result.attempts {
+    attempt.is_confirmed == (rulings.confirmed.get(attempt.run.first()) == attempt.run)
+  }
+
+  claim every attempt in result.attempts {
+    attempt.doubts.has(:voided) == any event in attempt.run.breaks { rulings.voided.has(event) }
   }
 
   // A break that's said to fit no run makes no run with any break of a trusted one, unless the
@@ -215,6 +286,7 @@ fn doubts_about(
       and is_name_sure
       and not is_contested
       and not rulings.voids(run))
+  claim result.has(:voided) == any event in run.breaks { rulings.voided.has(event) }
 
   var doubts = List<Doubt>()
   if run.first().gate != 0 { doubts.push(:missed_start) }

@@ -28,6 +28,7 @@ pub fn sort(
   rulings: Rulings = Rulings.empty(),
 ) -> Sorting {
   require every event in given { event.gate <= track.finish() }
+  proved require every event, _ in rulings.confirmed { given.has(event) }
 
   // No beam break belongs to two runs.
   claim every event: Break { result.runs.count(run => run.breaks.has(event)) <= 1 }
@@ -55,6 +56,21 @@ pub fn sort(
     }
   }
 
+  // A dropped break is in no run, and only such a break is listed as dropped.
+  claim every run in result.runs {
+    every event in run.breaks { not rulings.dropped.has(event) }
+  }
+
+  claim every discard in result.discards {
+    (discard.reason is :dropped) == rulings.dropped.has(discard.event)
+  }
+
+  // A confirmed run has exactly its breaks.
+  claim every _, run in rulings.confirmed { result.runs.has(run) }
+  claim every run in result.runs {
+    if rulings.confirmed.get(run.first()) is some(confirmed) { run == confirmed }
+  }
+
   kept = given.filter(event => not rulings.dropped.has(event))
   timeline = Timeline(kept)
   unruled = kept.filter(event => not rulings.confirmed.has(event))
@@ -75,7 +91,7 @@ pub fn sort(
   sprints = Trails.find(others, sprinting, rulings)
 
   // Without this step, the proof that runs have only recorded breaks needs a long search.
-  prove every event in sprints.taken { given.has(event) }
+  prove every event in sprints.taken { given.has(event) and not rulings.dropped.has(event) }
 
   discards = discard_rest(given, sprints.taken, rulings.dropped, hand_breaks, walks.taken)
   Sorting { runs: in_running_order(sprints, track), walks: walks.all, discards }
@@ -104,8 +120,11 @@ fn in_running_order(sprints: Trails, track: Track) -> List<Run> {
     every event in run.breaks { sprints.taken.has(event) }
   }
 
+  claim every trail in sprints.all { result.any(run => run.breaks == trail) }
+
   var found = List<Run>()
   for done, trail in sprints.all {
+    invariant every earlier in sprints.all[..done] { found.any(run => run.breaks == earlier) }
     invariant every event: Break {
       found.count(run => run.breaks.has(event))
         == sprints.all[..done].count(other => other.has(event))
@@ -128,6 +147,11 @@ fn discard_rest(
   claim result.map(discard => discard.event) == given.filter(event => not in_runs.has(event))
   claim every event in given {
     result.any(discard => discard.event == event) != in_runs.has(event)
+  }
+
+  claim every discard in result { (discard.reason is :dropped) == dropped.has(discard.event) }
+  claim every event: Break {
+    result.count(discard => discard.event == event) <= given.count(other => other == event)
   }
 
   given.filter(event => not in_runs.has(event)).map(event => {
