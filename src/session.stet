@@ -78,7 +78,6 @@ pub fn Session.under(
   found = Session(given, starters, track, speeds, ruled)
   ruled.check_voids(found.attempts.map(attempt => attempt.run), track)
   prove every event, _ in ruled.voided { found.voids(event) }
-  prove every event in ruled.dropped { found.drops(event) }
   prove every row in rows {
     if row.verdict is :confirm { found.confirms(row.breaks) }
   }

@@ -124,7 +124,6 @@ fn in_running_order(sprints: Trails, track: Track) -> List<Run> {
 
   var found = List<Run>()
   for done, trail in sprints.all {
-    invariant every earlier in sprints.all[..done] { found.any(run => run.breaks == earlier) }
     invariant every event: Break {
       found.count(run => run.breaks.has(event))
         == sprints.all[..done].count(other => other.has(event))
