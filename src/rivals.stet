@@ -200,6 +200,10 @@ pub fn contested(
 ) -> List<Bool> {
   claim result.size == sorted.runs.size
   claim every index, run in sorted.runs {
+    if rulings.confirmed.has(run.first()) { not result[index] }
+  }
+
+  claim every index, run in sorted.runs {
     every discard in sorted.discards {
       if discard.reason is :stray
           and not rulings.confirms(run)
