@@ -33,6 +33,7 @@ That prints demo/report.txt. In this part of it, the gate at 20 m missed Dane:
   - A list with no `start` column is refused if any cell outside `athlete` begins with digits, a
     colon and a digit, as `0:40`, `0:00:40` and `0:40.5` do. If it has a `start` column, even an
     empty one, its other columns are ignored, so you can keep 800 m times there.
+  - `--rulings FILE` has what you saw for yourself. See "Settling a doubt" below.
   - `--bests FILE` updates a CSV of personal bests, or makes one. Look over the names without it
     first, since a list in the wrong order can't be noticed. `Ann Lee` and `ann  LEE` are one
     athlete, and `AnnLee` is another.
@@ -44,6 +45,54 @@ That prints demo/report.txt. In this part of it, the gate at 20 m missed Dane:
 
 The exit code is 1 for a damaged dump or a mistake in a file, 2 for a wrong option or a file that
 can't be read or written, and 3 if the two readers disagree. Doubtful runs aren't errors.
+
+## Settling a doubt
+A bystander crossed the start line just before Ann left, and the report can't tell who was who:
+
+    Run 1 at 0:09: Ann
+       gate    tick  seconds   m/s
+        0 m   92000
+       10 m  118000   2.6000  3.85
+       20 m  130000   1.2000  8.33
+       30 m  141000   1.1000  9.09
+      total           4.9000
+      doubtful: its breaks could be matched another way
+
+You saw it, so write this in rulings.csv, and run the command again with `--rulings rulings.csv`:
+
+    ruling,breaks,why
+    drop,0@92000,a bystander
+
+Her own start, which had been discarded, is now used. With `--bests`, the run counts:
+
+    Run 1 at 0:10: Ann
+       gate    tick  seconds   m/s
+        0 m  100000
+       10 m  118000   1.8000  5.56
+       20 m  130000   1.2000  8.33
+       30 m  141000   1.1000  9.09
+      total           4.1000
+      personal best, the first over this distance
+
+A break is its gate's distance, `@` and its tick, and a row may have several with spaces between
+them. Other columns and blank rows are ignored, and so are case and the order of the rows.
+- `drop` says that the breaks are nobody's run. They're listed as discarded, and the rest is worked
+  out as if they had never been recorded.
+- `confirm` says that exactly these breaks are one run, as in
+  `confirm,0@100000 10@118000 20@130000 30@141000`. That settles "could be matched another way",
+  "its start doesn't fit" and "could be a walker's". Any other doubt stays.
+- `void` says that the run which holds the break doesn't count, as after a false start. It keeps its
+  times, its name and its turn, but sets no best.
+
+**A best that was saved earlier stays saved,** even if you then void its run or drop its breaks. So
+make your rulings before you use `--bests`, or else correct that file by hand.
+
+The whole file is refused, with the line at fault and nothing saved, for:
+- a missing column, an unknown ruling, or breaks that are missing or badly written
+- a break that isn't in the dump, or is named twice among the drops and confirms
+- a confirm with fewer than two breaks, with gates or ticks that don't rise as written, or with a
+  section outside `--min-speed` and `--max-speed`
+- a void of a break that's in no run, once the other rulings are applied.
 
 ## What's proved
 These hold of the session that's worked out, whenever the working finishes. They stop before it's
@@ -66,12 +115,19 @@ Names:
 - The command makes no report and saves no bests for a start list that it has refused. Which lists
   are refused is only tested.
 
+Rulings:
+- Every ruling that's read from the file is obeyed, or else the command makes no report and saves no
+  bests. Reading the file, and which files are refused, are only tested.
+- A dropped break is in no run, and is discarded as dropped. A confirmed run has exactly its breaks.
+  A voided break is in a run that's doubted as voided, and so sets no best.
+
 Doubts and bests:
 - A run is doubted if its start, its finish or two gates were missed, if its first or last break is
-  too long, if its start was judged odd, if it was found to be contested, or if its name is missing
-  or a guess. No other run is doubted.
+  too long, if its start was judged odd, if it was found to be contested, if its name is missing or
+  a guess, or if it was voided. No other run is doubted. A confirmed run is never contested, and
+  isn't doubted for its last break or an odd start.
 - A break that's discarded as "fits no run" makes no run with any break of a trusted run, going by
-  the program's own test of a plausible section.
+  the program's own test of a plausible section. That leaves out confirmed runs.
 - A doubted run never sets a personal best, and a trusted one always counts. Recording a session
   never loses a best or makes one slower.
 - A run is compared only with its own athlete's best over the same first and last distances, and
@@ -92,6 +148,11 @@ saves are compared with its report. Extra spaces in names and blank rows in the 
 change no time, doubt or best. Reading and updating the bests is also compared with a plain model
 (src/bests.tests).
 
+Rulings are drawn for over a thousand sessions (src/session.tests), and others go through the whole
+command. Their order has to change nothing, a drop has to give what a dump without those breaks
+would, and a void has to change no other run. A confirmed run has to leave the others as dropping it
+would, apart from names and possible hands. A file with no rulings has to change nothing.
+
 The judgement is only tested too: what's a hand, a walker or a plausible section, which breaks make
 a run, which starts are odd, the other ways for a run to be contested, whether two runs may be one
 athlete's, and which names are guesses on a list with times. It's tested on simulated sessions
@@ -99,6 +160,7 @@ athlete's, and which names are guesses on a list with times. It's tested on simu
 
 ## What can still fool it
 These are known to give a wrong time or name with no doubt, and so a wrong best:
+- A ruling names the wrong break. A confirmed run is taken at your word if its speeds are in range.
 - A gate misses a runner's body, and sees their hand or someone else at a plausible time. That can
   be seconds away if the gates are far apart. A gate at 10 m narrows it at the start.
 - Someone is still in the first beam as the sprinter enters it. The gate records one break, so the
