@@ -1,15 +1,9 @@
 # Notes
 
-## Open question
-Should confirming part of a track settle that it's a whole run? If one run is confirmed over 0 to
-10 m, and another is found over 20 to 30 m just after it, they may still be one athlete who slowed.
-A confirmed run is named "like any other", so for now the names that go by the count of runs stay
-guesses. Confirming both parts as one run, dropping one, or giving start times settles them.
-
 ## Rules that must always hold
 1. No beam break belongs to two runs.
 2. Every run passes its gates in order.
-3. Section times add up exactly to the total, in ticks.
+3. Section times add up exactly to the total, in ticks, and as they're shown in hundredths.
 4. A missed gate is left blank. No time is ever made up.
 5. A doubtful run never sets a personal best, and a best is never lost or made slower.
 6. No beam break vanishes: each is in a run or is listed as discarded, just once. None is made up.
@@ -24,6 +18,9 @@ guesses. Confirming both parts as one run, dropping one, or giving start times s
 12. Every ruling is obeyed, or the file is refused and the bests stay as they were. A dropped break
     is in no run, a confirmed run has exactly its breaks, and a voided run sets no best.
 13. The order of the rulings never changes a report, and a file with none changes nothing.
+14. A total is never shown as quicker than it was run, and no time is shown a hundredth or more from
+    its exact value.
+15. `--hundredths` changes no run, name, doubt or discard, and nothing that's saved.
 
 ## Other rules
 - There's one lane, and athletes start one at a time. Several may be on the track at once.
@@ -36,6 +33,8 @@ guesses. Confirming both parts as one run, dropping one, or giving start times s
   as the one before, and each break after the first is brief enough to be a body at that speed.
 - The section after a missed gate spans it. If the start or the finish was missed, the total covers
   only the gates that were passed, and says so.
+- In hundredths, the time from a run's first break to each gate is rounded up, and a section is the
+  difference of two such times. So one that took under a hundredth may read 0.00.
 - A run is doubtful if:
   - its start, its finish or more than one gate was missed
   - its first break is as long as the gates can count, or its last is 80 ms or more
@@ -64,6 +63,7 @@ guesses. Confirming both parts as one run, dropping one, or giving start times s
   the name beside it has no time and may lack a run.
 - An athlete who slows sharply is shown as two runs. So the numbers never agree where they include a
   run that shares no gate with another, and began within a second of it for each metre of track.
+  Confirming part of a track doesn't make it a whole run, so those names stay guesses.
 - A best is kept for each athlete and each pair of first and last distances. Case doesn't count in a
   name, and any stretch of white space inside one is one space, tabs and no-break spaces included.
   Names are shown and saved as typed, and a tie leaves the best as it was.
