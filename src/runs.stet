@@ -1,5 +1,6 @@
 // One sprint, and its section times.
 import ./breaks { Break, Gate }
+import ./precision { Precision }
 import ./track { Track }
 
 pub type Run { pub readonly breaks: List<Break> }
@@ -52,16 +53,25 @@ spec fn Split.ticks(self) -> Int {
   if self is :section(_, _, ticks) { ticks } else { 0 }
 }
 
-// Returns a split for each of the track's gates.
-pub fn Run.splits(self, gate_count: Size) -> List<Split> {
+// Returns a split for each of the track's gates. It's the time to each gate that's rounded up,
+// since sections that were rounded one by one wouldn't add up to the total.
+pub fn Run.splits(self, gate_count: Size, precision: Precision = :exact) -> List<Split> {
   require @last().gate < gate_count
   claim result.size == gate_count
 
   // Section times add up exactly to the total, and none is zero or negative.
-  claim result.sum(split => split.ticks()) == @total()
+  claim if precision is :exact { result.sum(split => split.ticks()) == @total() }
   claim every split in result {
     if split is :section(from, to, ticks) {
-      @breaks.has(from) and ticks == to.tick - from.tick and ticks > 0
+      @breaks.has(from) and if precision is :exact { ticks == to.tick - from.tick and ticks > 0 }
+    }
+  }
+
+  // In hundredths they add up to the rounded total, and each is less than a hundredth out.
+  claim if precision is :hundredths { result.sum(split => split.ticks()) == @total().round_up(100) }
+  claim every split in result {
+    if precision is :hundredths and split is :section(from, to, ticks) {
+      ticks >= 0 and ticks % 100 == 0 and -100 < ticks - (to.tick - from.tick) < 100
     }
   }
 
@@ -74,12 +84,16 @@ pub fn Run.splits(self, gate_count: Size) -> List<Split> {
   var splits = List.filled(gate_count, Split.missed)
   splits[@first().gate] = :first(@first())
   for i in 1..@breaks.size {
-    invariant splits.sum(split => split.ticks()) == @breaks[i - 1].tick - @first().tick
+    invariant splits.sum(split => split.ticks()) == @time_to(@breaks[i - 1], precision)
     invariant every gate in @breaks[i - 1].gate + 1..gate_count { splits[gate] is :missed }
 
     (from, to) = (@breaks[i - 1], @breaks[i])
-    splits[to.gate] = :section(from, to, to.tick - from.tick)
+    splits[to.gate] = :section(from, to, @time_to(to, precision) - @time_to(from, precision))
   }
 
   splits
+}
+
+fn Run.time_to(self, passed: Break, precision: Precision) -> Int {
+  (passed.tick - @first().tick).round_up(precision.step)
 }

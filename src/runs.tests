@@ -14,3 +14,21 @@ test "a missed start is estimated for the running order, but not timed" {
   expect run.total() == 23_500
   expect run.departure(thirty_metres()) == 6500
 }
+
+fn rounded_sections(start: Int, elapsed: [Int]) -> List<Int> {
+  given =
+    List.filled_by(elapsed.size, gate => Break { gate, tick: start + elapsed[gate], duration: 300 })
+  Run(given).splits(given.size, :hundredths).filter_map(split => {
+    if split is :section(_, _, ticks) { ticks } else { none }
+  })
+}
+
+test "sections in hundredths add up to the rounded total, whenever the run began" {
+  // Rounded one by one, these would be 1.81, 1.21 and 1.11, under a total of 4.11.
+  expect rounded_sections(each(0, 1, 98, 99), [0, 18_001, 30_002, 41_003])
+    == [18_100, 12_000, 11_000]
+}
+
+test "a section of under a hundredth may round to nothing" {
+  expect rounded_sections(0, [0, 10, 20, 101]) == [100, 0, 100]
+}
