@@ -34,7 +34,7 @@ pub spec fn are_in_time_order(given: [Break]) -> Bool {
 // Returns the first tick at which the beam is clear again.
 pub fn Break.end(self) -> Int { @tick + @duration }
 
-// One tick is one unit in the last place, so printed times are exact, and add up as ticks do.
+// One tick is one unit in the last place, so these times are exact, and add up as ticks do.
 pub type Seconds = Decimal(4)
 
 pub fn seconds(ticks: Int) -> Seconds { Seconds.units(ticks) }

@@ -6,6 +6,7 @@ import system
 import ./bests { Achievement, Bests }
 import ./breaks { Break }
 import ./dump
+import ./precision { Precision }
 import ./report
 import ./ruling_file
 import ./session { Session }
@@ -19,11 +20,13 @@ claim never uses Stdout except [io.write_stdout, cli.read, cli.report]
 claim never uses files except [io.read, io.read_text, io.update, pack]
 
 // A refused start list gets no report, and leaves the file of bests as it was.
-claim before report.render(_, _, _) { start_list.parse returned _ }
+claim before report.render(_, _, _, _) { start_list.parse returned _ }
 claim before io.update(_, _) { start_list.parse returned _ }
 
 // So do refused rulings. What's shown and recorded is the session that obeys them.
-claim before report.render(shown, _, _) { last work_out(_, _, _) returned found and found == shown }
+claim before report.render(shown, _, _, _) {
+  last work_out(_, _, _) returned found and found == shown
+}
 
 claim before update_bests(_, recorded) {
   last work_out(_, _, _) returned found and found == recorded
@@ -42,6 +45,7 @@ data Runs {
   start_list: cli.File,  // a CSV of the athletes, in running order
   rulings: cli.File?,  // a CSV of the coach's rulings on breaks and runs
   bests: cli.File?,  // a CSV of personal bests to update, which is made if it's missing
+  hundredths: Bool,  // show times rounded up to hundredths of a second
   min_speed: MetresPerSecond = sprint_speeds.slowest,  // the slowest section of a run, in m/s
   max_speed: MetresPerSecond = sprint_speeds.fastest,  // the fastest
 } where min_speed < max_speed, "--min-speed must be below --max-speed"
@@ -133,7 +137,8 @@ fn print_runs(file: cli.File, options: Runs) {
 
   found = work_out(given, load_start_list(options.start_list), options)
   achievements = update_bests(options, found)
-  io.write_stdout(report.render(found, achievements, options.gates))
+  precision: Precision = if options.hundredths { :hundredths } else { :exact }
+  io.write_stdout(report.render(found, achievements, options.gates, precision))
 }
 
 fn print_events(file: cli.File) {

@@ -3,6 +3,7 @@ import printf
 import unicode
 import ./bests { Achievement }
 import ./breaks { Gate, Tick, seconds, ticks_per_second }
+import ./precision { Precision }
 import ./runs { Run, Split }
 import ./session { Attempt, Session }
 import ./sorting { Discard }
@@ -10,10 +11,15 @@ import ./start_list { Starter }
 import ./track { Track, metres_text }
 
 // `achievements` has an item for each of the session's attempts.
-pub fn render(found: Session, achievements: [Achievement?], track: Track) -> Text {
+pub fn render(
+  found: Session,
+  achievements: [Achievement?],
+  track: Track,
+  precision: Precision,
+) -> Text {
   var parts = List<Text>()
   for index, attempt in found.attempts {
-    parts.push(attempt_part(index + 1, attempt, achievements[index], track))
+    parts.push(attempt_part(index + 1, attempt, achievements[index], track, precision))
   }
 
   if found.attempts.is_empty() { parts.push("No runs were found.\n") }
@@ -22,32 +28,38 @@ pub fn render(found: Session, achievements: [Achievement?], track: Track) -> Tex
   parts.join("\n")
 }
 
-fn attempt_part(number: Int, attempt: Attempt, achieved: Achievement?, track: Track) -> Text {
+fn attempt_part(
+  number: Int,
+  attempt: Attempt,
+  achieved: Achievement?,
+  track: Track,
+  precision: Precision,
+) -> Text {
   name = printf.replace_control_chars(attempt.athlete else "(not on the start list)")
   var rows: List<List<Text>> = [["gate", "tick", "seconds", "m/s"]]
-  for gate, split in attempt.run.splits(track.positions.size) {
-    rows.push(split_row(gate, split, track))
+  for gate, split in attempt.run.splits(track.positions.size, precision) {
+    rows.push(split_row(gate, split, track, precision))
   }
 
-  rows.push(total_row(attempt.run, track))
+  rows.push(total_row(attempt.run, track, precision))
 
   var text = "Run {number} at {clock(attempt.run.first().tick)}: {name}\n"
   text.add(indented_table(rows))
   if attempt.is_confirmed { text.add("  confirmed by the coach\n") }
   for doubt in attempt.doubts { text.add("  doubtful: {doubt.description}\n") }
-  if achieved is some(achievement) { text.add("  {announcement(achievement)}\n") }
+  if achieved is some(achievement) { text.add("  {announcement(achievement, precision)}\n") }
   text
 }
 
-fn announcement(achievement: Achievement) -> Text {
+fn announcement(achievement: Achievement, precision: Precision) -> Text {
   match achievement {
     :first => "personal best, the first over this distance"
-    :improved(previous) => "personal best, down from {previous}"
+    :improved(previous) => "personal best, down from {precision.text(previous.units)}"
     :equalled => "equals their personal best"
   }
 }
 
-fn split_row(gate: Gate, split: Split, track: Track) -> List<Text> {
+fn split_row(gate: Gate, split: Split, track: Track, precision: Precision) -> List<Text> {
   match split {
     :missed => [place(gate, track)]
     :first(event) => [place(gate, track), "{event.tick}"]
@@ -55,7 +67,7 @@ fn split_row(gate: Gate, split: Split, track: Track) -> List<Text> {
       var row: List<Text> = [
         place(gate, track),
         "{to.tick}",
-        "{seconds(ticks)}",
+        precision.text(ticks),
         track.speed(from, to).to_fixed(2),
       ]
       if from.gate != gate - 1 { row.push("from {place(from.gate, track)}") }
@@ -64,8 +76,8 @@ fn split_row(gate: Gate, split: Split, track: Track) -> List<Text> {
   }
 }
 
-fn total_row(run: Run, track: Track) -> List<Text> {
-  var row: List<Text> = ["total", "", "{seconds(run.total())}"]
+fn total_row(run: Run, track: Track, precision: Precision) -> List<Text> {
+  var row: List<Text> = ["total", "", precision.text(run.total())]
   (from, to) = (run.first().gate, run.last().gate)
   if from != 0 or to != track.finish() {
     row.append(["", "only {place(from, track)} to {place(to, track)}"])

@@ -112,7 +112,7 @@ fn check_session(seed: Int) -> Printed {
   track = track_of(drawn.metres.join(","))
   found = Session(drawn.given, drawn.starters, track, sprint_speeds)
   var bests = Bests.from_csv("")
-  printed = check_report(render(found, bests.record(found.attempts, track), track), drawn)
+  printed = check_report(render(found, bests.record(found.attempts, track), track, :exact), drawn)
 
   expect printed.runs.size == found.attempts.size
   for index, run in printed.runs {
