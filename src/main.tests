@@ -863,3 +863,18 @@ test "rounding up may carry into the seconds, and leaves a whole hundredth alone
     expect read_file("bests") == "{bests_header}Bo,0.00,80.00,10.3000\nAnn,0.00,80.00,9.9901\n"
   })
 }
+
+test "hundredths change no run, name, doubt, discard or saved best" (seed: Int) with scenarios {
+  drawn = draw(seed)
+  var rng = random.new(seed)
+  rulings = as_csv(draw_rulings(edit rng, drawn), drawn)
+  scenarios.run(main, autostart: false, () => {
+    write_file("rulings", rulings)
+    exact = run_drawn(drawn, "--rulings rulings")
+    options = "--start-list list --rulings rulings --bests other --hundredths"
+    rounded = run_command("runs dump --gates {drawn.metres.join(",")} {options}")
+    expect exact.exit_code == 0 and rounded.exit_code == 0 and rounded.stderr == ""
+    _ = report.check_rounded(rounded.stdout, exact.stdout)
+    expect read_file("other") == read_file("bests")
+  })
+}

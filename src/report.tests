@@ -146,3 +146,53 @@ test "so do a thousand reports, which have every kind of line between them" {
     expect all_runs.count(run => run.remarks.any(line => line.starts_with(remark))) >= 50
   }
 }
+
+fn rounded_ticks_in(word: Str) -> Int { ticks_in("{word}00") }
+
+// Holds a report in hundredths against the exact one. Only its times may differ, and its sections
+// have to add up. Returns how many of them were rounded down for that.
+pub fn check_rounded(rounded: Str, exact: Str) -> Int {
+  lines = rounded.lines()
+  expect lines.size == exact.lines().size
+  var sum = 0, rounded_down = 0
+  for index, line in exact.lines() {
+    (was, now) = (line.words().list(), lines[index].words().list())
+    (column, is_section) = match was {
+      [_, "m", _, _, _, ..] => (3, true)
+      ["total", time, ..] if time != "at" => (1, false)
+      ["personal", "best,", "down", "from", _] => (4, false)
+      else => {
+        expect lines[index] == line
+        continue
+      }
+    }
+
+    expect now[..column] == was[..column] and now[column + 1..] == was[column + 1..]
+    (shown, taken) = (rounded_ticks_in(now[column]), ticks_in(was[column]))
+    expect (shown - taken).abs() < 100 and (is_section or shown >= taken)
+    if shown < taken { rounded_down += 1 }
+    if is_section { sum += shown }
+    if was[0] == "total" {
+      expect shown == sum
+      sum = 0
+    }
+  }
+
+  rounded_down
+}
+
+test "a thousand reports in hundredths add up, and differ only by their rounding" {
+  var rounded_down = 0, old_bests = 0
+  for seed in 0..1000 {
+    drawn = draw(seed)
+    track = track_of(drawn.metres.join(","))
+    found = Session(drawn.given, drawn.starters, track, sprint_speeds)
+    var bests = Bests.from_csv("")
+    achieved = bests.record(found.attempts, track)
+    rounded = render(found, achieved, track, :hundredths)
+    rounded_down += check_rounded(rounded, render(found, achieved, track, :exact))
+    old_bests += rounded.count("down from")
+  }
+
+  expect rounded_down >= 50 and old_bests >= 50
+}

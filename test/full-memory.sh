@@ -27,6 +27,11 @@ BEGIN {
 [ "$(grep -c 'walking back$' report)" -eq 28000 ]
 [ "$(grep -c ',0.00,30.00,4.2000$' bests.csv)" -eq 7000 ]
 
+"$PROGRAM" runs full.dump --gates 0,10,20,30 --start-list list.csv --bests rounded.csv \
+  --hundredths > report
+[ "$(grep -c 'total  *4.20$' report)" -eq 7000 ]
+cmp bests.csv rounded.csv
+
 # A ruling on every break but the flickers and the hands: each walk is dropped, each run is
 # confirmed, and every other one is voided too.
 awk 'function at(metres, after) { return sprintf("%d@%.0f ", metres, start + after) }
