@@ -95,6 +95,13 @@ test "it leaves every other doubt" {
   expect session_of(run, [], [confirm(run)]).attempts[0].doubts == [doubt, :unsure_name]
 }
 
+test "confirming part of a track leaves the names that go by the count as guesses" {
+  (early, late) = (sprint(30_000)[..2], sprint(50_000)[2..])
+  rows = each<List<Ruling>>([confirm(early)], [confirm(late)], [confirm(early), confirm(late)])
+  found = session_of(sprint(0) + early + late, ["Keisha", "Dane", "Ann"], rows)
+  expect found.attempts.map(attempt => attempt.doubts.has(:unsure_name)) == [true, true, true]
+}
+
 test "a confirmed run may have a hand and a walker's break" {
   run: List<Break> = [hit(0, 14_000, 5), walk_back(0)[2], hit(2, 17_200, 30), hit(3, 18_400, 28)]
   given = walk_back(0) + without_gate(run, 1)
