@@ -1,5 +1,5 @@
 // How finely the report shows a time. Rounding is upward, as at a meet.
-import ./breaks { seconds }
+import ./breaks { Seconds, seconds }
 import ./track { Hundredths }
 
 // `step` is the ticks in one unit of the last decimal place.
@@ -9,6 +9,12 @@ pub table Precision | step: Int {
 }
 
 pub fn Precision.text(self, ticks: Int) -> Text {
+  // Read back, a time is never quicker than it was, nor a hundredth slower.
+  claim if self is :exact { Seconds.read(result)?.units == ticks }
+  claim if self is :hundredths {
+    Hundredths.read(result) is some(shown) and ticks <= shown.units * 100 < ticks + 100
+  }
+
   match self {
     :exact => seconds(ticks).text()
     :hundredths => Hundredths.units(ticks.ceil_div(@step)).text()
