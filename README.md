@@ -37,6 +37,7 @@ That prints demo/report.txt. In this part of it, the gate at 20 m missed Dane:
   - `--bests FILE` updates a CSV of personal bests, or makes one. Look over the names without it
     first, since a list in the wrong order can't be noticed. `Ann Lee` and `ann  LEE` are one
     athlete, and `AnnLee` is another.
+  - `--hundredths` shows sections and totals with two decimals. See "Times in hundredths" below.
   - `--min-speed` and `--max-speed` bound each section's speed, and are 3 and 12.5 m/s unless given.
     If the gates are far apart and many runs "could be matched another way", raise the minimum or
     leave longer between athletes.
@@ -45,6 +46,25 @@ That prints demo/report.txt. In this part of it, the gate at 20 m missed Dane:
 
 The exit code is 1 for a damaged dump or a mistake in a file, 2 for a wrong option or a file that
 can't be read or written, and 3 if the two readers disagree. Doubtful runs aren't errors.
+
+## Times in hundredths
+With `--hundredths`, a total is rounded up as at a meet, even over part of the track. So 4.1000 is
+4.10, and 4.1001 is 4.11. Keisha's 4.2054 in the demo becomes:
+
+    Run 1 at 0:12: Keisha Campbell
+       gate    tick  seconds   m/s
+        0 m  120034
+       10 m  138561     1.86  5.40
+       20 m  150610     1.20  8.30
+       30 m  162088     1.15  8.71
+      total             4.21
+
+The sections still add up to the total, because it's the time to each gate that's rounded up. So a
+section may be rounded down, as her 1.2049 is here, but it's always less than a hundredth out.
+
+Bests are still compared and saved exactly. The old best is rounded like a total, so a run of 4.11
+may be a `personal best, down from 4.11`, and only an exact tie `equals their personal best`. Speeds
+come from the exact times, and ticks and the discards' `lasted` column aren't rounded.
 
 ## Settling a doubt
 A bystander crossed the start line just before Ann left, and the report can't tell who was who:
@@ -105,6 +125,11 @@ Breaks and times:
 - Section times add up exactly to the total, in ticks.
 - A gate at which a run has no break is left blank, and any other has the run's own break.
 
+Hundredths, where the text of one time is proved too:
+- A run's rounded sections add up to its rounded total, and each is less than a hundredth out.
+- A time that's written in hundredths reads back as no quicker, and less than a hundredth slower.
+  Putting the right time in each place in the report is only tested.
+
 Names:
 - Each row of the start list names one run or is listed as having none, and never both. Names keep
   the list's order.
@@ -147,6 +172,10 @@ row has to appear once. Other drawn sessions go through the whole command, and t
 saves are compared with its report. Extra spaces in names and blank rows in the start list have to
 change no time, doubt or best. Reading and updating the bests is also compared with a plain model
 (src/bests.tests).
+
+A thousand drawn reports in hundredths are compared with the exact ones, line by line. Sections have
+to add up, no total or old best may be quicker, no time may be a hundredth out, and nothing else may
+differ. Others go through the whole command with rulings, and have to save the same bests.
 
 Rulings are drawn for over a thousand sessions (src/session.tests), and others go through the whole
 command. Their order has to change nothing, a drop has to give what a dump without those breaks
