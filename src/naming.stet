@@ -68,6 +68,8 @@ pub fn pair(starters: [Starter], departures: [Departure], run_up: Int) -> List<P
   for next in 0..pins.size + 1 {
     invariant first_starter <= starters.size and first_run <= departures.size
     invariant are_in_order(pairings, first_starter, first_run)
+
+    // Every sure name so far fits its start time.
     invariant every pairing in pairings {
       if pairing.is_sure {
         is_on_time(starters[pairing.starter], departures[pairing.run].tick, run_up)
