@@ -115,8 +115,10 @@ The whole file is refused, with the line at fault and nothing saved, for:
 - a void of a break that's in no run, once the other rulings are applied.
 
 ## What's proved
-These hold of the session that's worked out, whenever the working finishes. They stop before it's
-laid out as text or saved as CSV, and they don't rule out a crash.
+These rules are proved of the code that works out runs, names, doubts and bests. The way there and
+back is only tested: reading the files, handing on what was read and found, laying out the report
+and saving the bests. The proofs don't rule out a crash, and don't say that a run or its name is
+what really happened on the track.
 
 Breaks and times:
 - No beam break belongs to two runs. Each is in a run or is discarded, and never both.
@@ -125,38 +127,42 @@ Breaks and times:
 - Section times add up exactly to the total, in ticks.
 - A gate at which a run has no break is left blank, and any other has the run's own break.
 
-Hundredths, where the text of one time is proved too:
-- A run's rounded sections add up to its rounded total, and each is less than a hundredth out.
-- A time that's written in hundredths reads back as no quicker, and less than a hundredth slower.
-  Putting the right time in each place in the report is only tested.
+Hundredths:
+- A total or an old best is rounded up, by less than a hundredth.
+- A section may be rounded up or down, by less than a hundredth. A run's rounded sections add up to
+  its rounded total.
 
-Names:
+Names, where a trusted run is one with no doubt:
 - Each row of the start list names one run or is listed as having none, and never both. Names keep
-  the list's order.
-- A trusted run, which is one with no doubt, broke the first gate within 5 s of any time in its row.
-  It may be later by a second for every 3 m of run-up to that gate.
-- If the list has no times, a run is trusted only if there are as many rows as runs were found, and
-  it has the row of its turn.
-- The command makes no report and saves no bests for a start list that it has refused. Which lists
-  are refused is only tested.
+  the list's order. That the runs are put in running order is only tested.
+- If its row has a start time, a trusted run broke the first gate within 5 s of it. It may be later
+  by another second for every 3 m of run-up to that gate.
+- If the list has no times, a run is trusted only if as many runs were found as there are rows. The
+  first run then has the first name, and so on.
+- A start list that's refused gets no report, and no bests are saved. Which lists are refused is
+  only tested.
 
 Rulings:
-- Every ruling that's read from the file is obeyed, or else the command makes no report and saves no
-  bests. Reading the file, and which files are refused, are only tested.
+- Every ruling that's read from the file is obeyed, or else there's no report and no bests are
+  saved. That none is lost in reading, and which files are refused, are only tested.
 - A dropped break is in no run, and is discarded as dropped. A confirmed run has exactly its breaks.
   A voided break is in a run that's doubted as voided, and so sets no best.
 
-Doubts and bests:
-- A run is doubted if its start, its finish or two gates were missed, if its first or last break is
-  too long, if its start was judged odd, if it was found to be contested, if its name is missing or
-  a guess, or if it was voided. No other run is doubted. A confirmed run is never contested, and
-  isn't doubted for its last break or an odd start.
-- A break that's discarded as "fits no run" makes no run with any break of a trusted run, going by
-  the program's own test of a plausible section. That leaves out confirmed runs.
-- A doubted run never sets a personal best, and a trusted one always counts. Recording a session
-  never loses a best or makes one slower.
-- A run is compared only with its own athlete's best over the same first and last distances, and
-  changes no other best. Which names are one athlete's is only tested.
+Doubts:
+- A run is doubted in just these cases. Apart from a void, the reason that's given is only tested.
+  - It has no break at the start, at the finish, or at two of the gates.
+  - Its first break is as long as the gates can count.
+  - Its name is missing or a guess, or it was voided.
+  - It isn't confirmed, and its last break is 80 ms or more, its start was judged odd, or another
+    way to match its breaks was found.
+- An unconfirmed run is doubted if one of its breaks could make a run with a discard that "fits no
+  run". That goes by the program's own test of a plausible section.
+
+Bests:
+- A doubted run never sets a personal best or is announced as one. A trusted run always counts.
+- Recording a session never loses a best or makes one slower.
+- A best gives way only to a quicker run by the same athlete, over the same first and last
+  distances. Which names are one athlete's, and what's announced for a trusted run, are only tested.
 
 ## What's checked on every call
 The old reader finds the same gates, ticks and durations. It's proved that the command prints no
@@ -183,9 +189,9 @@ would, and a void has to change no other run. A confirmed run has to leave the o
 would, apart from names and possible hands. A file with no rulings has to change nothing.
 
 The judgement is only tested too: what's a hand, a walker or a plausible section, which breaks make
-a run, which starts are odd, the other ways for a run to be contested, whether two runs may be one
-athlete's, and which names are guesses on a list with times. It's tested on simulated sessions
-(src/simulation.tests), and has never seen a real dump.
+a run, which starts are odd, whether a run's breaks could be matched another way, whether two runs
+may be one athlete's, and which names are guesses on a list with times. It's tested on simulated
+sessions (src/simulation.tests), and has never seen a real dump.
 
 ## What can still fool it
 These are known to give a wrong time or name with no doubt, and so a wrong best:
