@@ -83,3 +83,84 @@ Already in README.md, and seen to happen:
   the first beam made it 4.4 s. A confirm that named a bystander's break saved 3.6 s.
 - Two bystanders on gates 0,40 gave an absent athlete a best of 8.0 s.
 - A best stays saved after its run is voided, and the report doesn't say so.
+
+## 2027-01-08, second review, at 60ffc4c
+Two more bugs were found. Each saves one athlete's time over another's real best, with no doubt.
+Bugs 1 and 2 are still open. Breaks and the command are written as in the review above.
+
+### What was tried
+All of it was on the built program.
+- 30,000 simulated sessions on 17 tracks of up to 400 m, with correct start lists, some of them
+  partly timed, and some with `--min-speed 2`. Each was read again with a coach who confirms only
+  true runs. One session gave a trusted run the wrong name without rulings, and 59 did with them,
+  which led to bug 3. Of the other wrong times, 31 had two people in a beam at once, and one joined
+  two athletes' breaks where gates had missed them.
+- Partly timed lists with absences and falls, by hand, which led to bug 4.
+- 40,000 odd names, such as formulas, codes and quotes, saved as bests and read back. None changed.
+- Bests edited by hand, or at a dangling link, a folder, the dump or the start list. No best was lost.
+- Repeated options, piped input, and the program behind a link or without main.foreign.
+- Full memories of flickering beams, on up to 15 gates or 400 m. The slowest took 15 s.
+
+### Bug 3: a correct confirm saves the run under the next athlete's name
+The gates are `0,60,80,100`. Ann runs 12.1 s at 0:10. Bo leaves 8 s after her, and eases to a jog
+at 60 m. No gate misses anything, and nobody else is on the track.
+
+    Ann: 0,100000,900  1,177000,300  2,199000,300  3,221000,300
+    Bo:  0,180000,900  1,260000,300  2,316000,700  3,374000,750
+
+The list is correct, with `Ann` and `Bo` and no times. The bests have `Bo,0,100,12.9`. The report
+says that the 12.1 s run "could be matched another way", so the coach confirms its true breaks:
+
+    ruling,breaks
+    confirm,0@100000 60@177000 80@199000 100@221000
+
+- **Right:** the run is Ann's, or its name is doubted, and Bo's best stays. She is first on the list
+  and first through every gate. README.md has the list in running order, and warns only of a ruling
+  that names the wrong break.
+- **Seen:** `Run 1 at 0:26: Ann` has Bo's breaks, and `Run 2 at 0:10: Bo` has Ann's. That one has no
+  doubt, and is a `personal best, down from 12.9000`. `Bo,0.00,100.00,12.1000` is saved, and the exit
+  code is 0.
+
+The names are swapped without the ruling too, and neither is called a guess, but no best is saved.
+They're right if Bo's run is confirmed as well.
+
+### Bug 4: one athlete's fall gives an absent athlete someone else's run
+Ann is down for 0:10 but doesn't run, so Bo goes at 0:12 and runs 4.1 s. A minute later Cy falls
+after 10 m, gets up and finishes.
+
+    Bo: 0,120000,900  1,138000,350  2,150000,300  3,161000,280
+    Cy: 0,700000,900  1,718000,350  2,780000,600  3,805000,600
+
+The bests have `Ann,0,30,4.5`, and the list is:
+
+    athlete,start
+    Ann,0:10
+    Bo,
+    Cy,
+
+- **Right:** the first run's name is a guess, and Ann's best stays. NOTES.md says that a pin is a
+  guess "if the name beside it has no time and may lack a run", and that the numbers never agree
+  where they include what may be two parts of one run. So Bo may lack a run. The name is doubted if
+  Cy doesn't fall, or if the list has no times.
+- **Seen:** Bo's run is `Run 1 at 0:12: Ann`, with no doubt, and a `personal best, down from 4.5000`.
+  `Ann,0.00,30.00,4.1000` is saved, and the exit code is 0.
+
+Easing off does the same as a fall. On gates `0,10,20,30,40,50`, it was enough to jog from 30 m.
+
+### For the owner to decide
+Each of these saved something wrong with no doubt, and none is under "What can still fool it".
+- **`--rulings` given twice uses only the last file,** and doesn't say so. A false start that the
+  first file voided replaced a best of 4.5 s. Rule 12 in NOTES.md could be read as ruling that out.
+- **A name beside a guessed pin is still trusted.** The list is `Ann,` `Bo,0:40` `Cy,` `Di,`. Only Cy
+  and Di run, at 0:10 and 0:40, and Ann gets Cy's time. With no times, both runs would be doubted.
+- **Start times that are all one turn out shift the names,** as when a stopwatch is started 30 s
+  after the gates. With `Ann,0:10` `Bo,0:40` `Cy,1:10` and runs at 0:40, 1:10 and 1:40, Bo gets Ann's
+  time and Cy gets Bo's. The report shows a spare run and a spare name, but trusts those two.
+- **A start of over 150 ms can be given to a walker,** a limit that NOTES.md names. A walker makes
+  `3,40000,1900 2,106000,1900 1,172000,1900` and steps aside. Ann runs `0,240000,1600 1,262000,400
+  2,275000,340 3,287500,330`, and a bystander makes `0,246000,1000`. Her 4.75 s is saved as 4.15 s.
+- **Invisible characters matter.** `Ann` with a zero-width space is a second athlete, so 4.1 s was a
+  best beside her saved 4.0. Under `athlete,time`, `0:40` is refused after a space but ignored after
+  a no-break space, so Bo got a best for a run at 0:10.
+
+Bug 2 also happens under the header `ruling,breaks,`, whose last heading is empty.
