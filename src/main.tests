@@ -878,3 +878,71 @@ test "hundredths change no run, name, doubt, discard or saved best" (seed: Int) 
     expect read_file("other") == read_file("bests")
   })
 }
+
+// Runs a test's commands on a machine that has a dump of these breaks, a start list and some bests.
+// The breaks have spaces between them.
+fn with_session(rows: Str, list: Str, saved: Str, scene: fn()) {
+  scenarios.run(main, autostart: false, () => {
+    write_file("rows", "gate,tick,duration\n{rows.replace(" ", "\n")}\n")
+    write_file("list", list)
+    write_file("bests", saved)
+    expect run_command("pack rows --out dump") == CommandResult {}
+    scene()
+  })
+}
+
+// Ann runs 12.1 s. Bo leaves 8 s after her, and eases to a jog.
+const jog_rows = "0,100000,900 1,177000,300 0,180000,900 2,199000,300 3,221000,300 "
+  + "1,260000,300 2,316000,700 3,374000,750"
+
+const jog_command =
+  "runs dump --gates 0,60,80,100 --start-list list --rulings rulings --bests bests"
+
+const confirming_ann = "ruling,breaks\nconfirm,0@100000 60@177000 80@199000 100@221000\n"
+const bos_long_best = "{bests_header}Bo,0.00,100.00,12.9000\n"
+
+test "a confirmed run that's listed after one that it led sets no best" with scenarios {
+  stdout = """
+    Run 1 at 0:26: Ann
+       gate    tick  seconds   m/s
+        0 m
+       60 m  260000
+       80 m  316000   5.6000  3.57
+      100 m  374000   5.8000  3.45
+      total          11.4000        only 60 m to 100 m
+      doubtful: the start gate missed it
+      doubtful: its breaks could be matched another way
+      doubtful: the start list doesn't match the runs here
+
+    Run 2 at 0:10: Bo
+       gate    tick  seconds   m/s
+        0 m  100000
+       60 m  177000   7.7000  7.79
+       80 m  199000   2.2000  9.09
+      100 m  221000   2.2000  9.09
+      total          12.1000
+      confirmed by the coach
+      doubtful: the start list doesn't match the runs here
+
+    Discarded:
+        at  gate    tick  lasted  reason
+      0:18   0 m  180000  0.0900  fits no run
+
+    """
+  with_session(jog_rows, "athlete\nAnn\nBo\n", bos_long_best, () => {
+    write_file("rulings", confirming_ann)
+    printed = run_command(jog_command)
+    expect read_file("bests") == bos_long_best
+    expect printed == CommandResult { stdout }
+  })
+}
+
+test "confirming the other's whole run too gives each their own name" with scenarios {
+  with_session(jog_rows, "athlete\nAnn\nBo\n", bos_long_best, () => {
+    write_file("rulings", "{confirming_ann}confirm,0@180000 60@260000 80@316000 100@374000\n")
+    printed = run_command(jog_command).stdout
+    expect printed.starts_with("Run 1 at 0:10: Ann\n") and printed.contains("Run 2 at 0:18: Bo\n")
+    expect not printed.contains("doubtful")
+    expect read_file("bests") == "{bos_long_best}Ann,0.00,100.00,12.1000\n"
+  })
+}
