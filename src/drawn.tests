@@ -10,12 +10,13 @@ pub data Drawn { metres: List<Text>, given: List<Break>, starters: List<Starter>
 // Some of these look like the report's own lines.
 const names: List<Text> = ["Ann", "Dane Brown", "Zoë", "Run 1 at 0:00: Ann", "total", "Discarded:"]
 
-pub fn draw(seed: Int) -> Drawn {
+// Athletes leave up to `longest_gap` seconds apart.
+pub fn draw(seed: Int, longest_gap: Int = 90) -> Drawn {
   var rng = random.new(seed)
   halves = draw_half_metres(edit rng)
   var given = List<Break>(), starters = List<Starter>(), second = rng.below(1700)
   for _ in 0..rng.below(7) {
-    second += rng.between(1, 90)
+    second += rng.between(1, longest_gap)
     given.append(draw_sprint(edit rng, halves, second * 10_000))
     if rng.chance(0.3) {
       given.append(draw_walk(edit rng, halves, (second + 20) * 10_000))

@@ -73,8 +73,15 @@ fn is_near(starter: Starter, departure: Int, run_up: Int) -> Bool {
   starter.start is some(start) and start - 50_000 <= departure <= start + run_up + 50_000
 }
 
-// Returns each row and run that are sure of each other, as NOTES.md words it.
-fn sure_by_the_notes(starters: [Starter], departures: [Int], run_up: Int) -> List<(Int, Int)> {
+// Returns each row and run that are sure of each other, as NOTES.md words it. `swapped` has the
+// runs that are listed out of order, and `parts` each two that may be one athlete's.
+pub fn sure_by_the_notes(
+  starters: [Starter],
+  departures: [Int],
+  run_up: Int,
+  swapped: [Int] = [],
+  parts: [(Int, Int)] = [],
+) -> List<(Int, Int)> {
   // The two ends of the lists count as pins too.
   var pins: List<(Int, Int)> = [(-1, -1)]
   for row, starter in starters {
@@ -100,7 +107,10 @@ fn sure_by_the_notes(starters: [Starter], departures: [Int], run_up: Int) -> Lis
         starters[row].start is none or is_near(starters[row], departures[run], run_up)
       })
 
-      if times_agree { sure.append(stretch) }
+      has_part = stretch.any(((_, run)) => parts.any(((one, other)) => run == one or run == other))
+      if times_agree and not has_part {
+        sure.append(stretch.filter(((_, run)) => not swapped.has(run)))
+      }
     }
   }
 

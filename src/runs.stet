@@ -39,6 +39,16 @@ pub fn Run.departure(self, track: Track) -> Int {
   first.tick - (second.tick - first.tick) * unseen / track.centimetres(first.gate, second.gate)
 }
 
+// Says whether this run was ahead of the other at the first gate that they share.
+pub spec fn Run.led(self, other: Run) -> Bool {
+  any turn, own in @breaks {
+    (any theirs in other.breaks { theirs.gate == own.gate and own.tick < theirs.tick })
+      and every i in 0..turn {
+        every theirs in other.breaks { theirs.gate != @breaks[i].gate }
+      }
+  }
+}
+
 // What one gate saw of a run. A section that follows a missed gate starts at the last one passed.
 pub type Split = missed | first(Break) | section(from: Break, to: Break, ticks: Int)
 

@@ -173,6 +173,17 @@ pub fn Session.new(
     }
   }
 
+  // Without times, neither of two runs is trusted if the one that's listed later was ahead.
+  claim if naming.has_no_times(starters) {
+    every i, later in result.attempts {
+      every j in 0..i {
+        if later.run.led(result.attempts[j].run) {
+          later.doubts.has(:unsure_name) and result.attempts[j].doubts.has(:unsure_name)
+        }
+      }
+    }
+  }
+
   // A run's name is the one in its row of the start list.
   claim every attempt in result.attempts {
     attempt.athlete == attempt.row.map(row => starters[row].athlete)

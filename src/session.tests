@@ -1,6 +1,6 @@
 import random
 import ./drawn { Drawn, draw }
-import ./drawn_rulings { draw_rulings, named_by, session_under }
+import ./drawn_rulings { draw_rulings, drawn_track, named_by, session_under }
 import ./ruling_file { Ruling }
 import ./samples { hit, in_time_order, sprint, thirty_metres, track_of, walk_back, without_gate }
 import ./track { sprint_speeds }
@@ -232,4 +232,46 @@ test "so do those of a thousand sessions, which have every mix of rulings betwee
         >= 10
     }
   }
+}
+
+// Returns by how many ticks the first run was ahead at each gate that the two share.
+fn leads(one: Run, other: Run) -> List<Int> {
+  one.breaks.filter_map(own => other.at(own.gate).map(theirs => theirs.tick - own.tick))
+}
+
+fn may_be_one_by_the_notes(one: Run, other: Run, track: Track) -> Bool {
+  apart = (one.first().tick - other.first().tick).abs()
+  leads(one, other).is_empty() and apart <= 100 * track.centimetres(0, track.finish())
+}
+
+// Compares every two runs of a session, to work out which of its names are sure. Returns whether
+// some are out of order while a name is still sure.
+fn check_names(seed: Int) -> Bool {
+  drawn = draw(seed, longest_gap: 15)
+  var rng = random.new(seed)
+  attempts = session_under(draw_rulings(edit rng, drawn), drawn).attempts
+  (found, track) = (attempts.map(attempt => attempt.run), drawn_track(drawn))
+  var swapped = List<Int>(), parts = List<(Int, Int)>()
+  for i, later in found {
+    for j, earlier in found[..i] {
+      if leads(later, earlier).first() is some(lead) and lead > 0 { swapped.extend([i, j]) }
+      if may_be_one_by_the_notes(later, earlier, track) { parts.push((j, i)) }
+    }
+  }
+
+  ticks = found.map(run => run.departure(track))
+  sure = naming.sure_by_the_notes(drawn.starters, ticks, track.longest_run_up(), swapped, parts)
+  for index, attempt in attempts {
+    expect attempt.doubts.has(:unsure_name) != (attempt.row is some(row) and sure.has((row, index)))
+  }
+
+  not swapped.is_empty() and not sure.is_empty()
+}
+
+test "on a crowded track, the sure names are those that the notes give" (seed: Int) {
+  _ = check_names(seed)
+}
+
+test "so are those of 5,000 sessions, some of which have runs out of order" {
+  expect List.filled_by(5000, seed => check_names(seed)).count(is_mixed => is_mixed) >= 50
 }

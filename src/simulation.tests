@@ -1,6 +1,8 @@
 // Makes up sessions from the way that bodies move, and compares what's found with what happened.
 import random { Rng }
 import ./breaks { Break, max_duration }
+import ./ruling_file { Ruling }
+import ./rulings { Rulings }
 import ./samples { in_time_order, track_of, without_gate }
 import ./session { Session }
 import ./start_list { Starter }
@@ -156,8 +158,15 @@ test "a bystander never changes a trusted time, if every gate saw the sprinter" 
 
 // Checks that each run that's beyond doubt has its own athlete's name, and counts those runs. Rows
 // are named by number, and `runners` has the row that made each of the world's runs.
-fn count_well_named(world: World, starters: [Starter], runners: [Int]) -> Int {
-  found = Session(in_time_order(world.all), starters, world.track, sprint_speeds)
+fn count_well_named(
+  world: World,
+  starters: [Starter],
+  runners: [Int],
+  confirmed: [List<Break>] = [],
+) -> Int {
+  rows = confirmed.map(breaks => Ruling { line: 2, verdict: :confirm, breaks })
+  ruled = Rulings(rows, world.track, sprint_speeds) catch _ { panic("these are true runs") }
+  found = Session(in_time_order(world.all), starters, world.track, sprint_speeds, ruled)
   trusted = found.attempts.filter(attempt => attempt.doubts.is_empty())
   for attempt in trusted {
     turn = world.runs.find_where(run => run.has(attempt.run.first())) else panic("someone ran it")
@@ -228,6 +237,27 @@ test "a trusted name is right if some athletes ease off and others are absent" (
 
 test "it's right too if one part of a run lies between the gates of the other" {
   check_names_with_easing(-2067848601)
+}
+
+// Four athletes leave 8 s apart, and some ease off. The coach confirms some of their true runs.
+fn count_named_after_confirms(positions: Str, seed: Int) -> Int {
+  var world = World { track: track_of(positions), rng: random.new(seed) }
+  for row in 0..4 {
+    world.add_sprint(10.0 + 8.0 * F64(row), world.between(0.0, 200.0))
+  }
+
+  starters = List.filled_by(4, row => Starter { athlete: "{row}", start: none })
+  var confirmed = List<List<Break>>()
+  for run in copy world.runs {
+    if world.rng.chance(0.5) { confirmed.push(run) }
+  }
+
+  count_well_named(world, starters, [0, 1, 2, 3], confirmed)
+}
+
+test "a trusted name is right after the coach confirms true runs, and many names are trusted" {
+  positions = each("0,60,80,100", "0,50,70,90", "0,30,60,80,100")
+  expect List.filled_by(1000, seed => count_named_after_confirms(positions, seed)).sum() >= 1000
 }
 
 // Someone walks back through these gates, with a hand swinging ahead and another behind. They pass
