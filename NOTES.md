@@ -21,6 +21,8 @@
 14. A total is never shown as quicker than it was run, and no time is shown a hundredth or more from
     its exact value.
 15. `--hundredths` changes no run, name, doubt or discard, and nothing that's saved.
+16. Without start times, a name is a guess if its run and another are listed out of order for the
+    first gate they share.
 
 ## Other rules
 - There's one lane, and athletes start one at a time. Several may be on the track at once.
@@ -61,6 +63,9 @@
 - A start time pins a name to a run if each is the only one that fits the other. Between pins,
   names go in order, and are guesses unless the numbers and any times agree. A pin is a guess too if
   the name beside it has no time and may lack a run.
+- Runs are listed by when they passed the first gate, which is estimated if it missed them. If one is
+  listed before another that was ahead at the first gate they share, each one's name is a guess
+  unless it's pinned. No other name changes.
 - An athlete who slows sharply is shown as two runs. So the numbers never agree where they include a
   run that shares no gate with another, and began within a second of it for each metre of track.
   Confirming part of a track doesn't make it a whole run, so those names stay guesses.

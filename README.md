@@ -205,3 +205,5 @@ These are known to give a wrong time or name with no doubt, and so a wrong best:
 - Bystanders, or people who jog back at over 3 m/s, make a false run, and another run is lost or
   never happens. The count is then right, but the names between them shift. This is mostly a risk
   with two or three gates. Start times stop the shift, unless flying sprints are close together.
+- Several athletes are on a long track at once, and some ease off. One's breaks may be shared out
+  among doubtful runs while another's make two, which shifts a confirmed run's name in the same way.

@@ -12,8 +12,8 @@ import ./start_list { Starter }
 const leeway = 5 * ticks_per_second
 
 // `tick` is when a run passed the first gate. A run is separate unless it may be part of
-// another.
-pub data Departure { tick: Int, is_separate: Bool }
+// another. It's swapped if it and another are listed out of order for the first gate they share.
+pub data Departure { tick: Int, is_separate: Bool, is_swapped: Bool = false }
 
 // Each of `starter` and `run` is a position in its list.
 pub data Pairing { starter: Size, run: Size, is_sure: Bool }
@@ -25,11 +25,6 @@ spec fn are_in_order(pairings: [Pairing], starter_count: Int, run_count: Int) ->
       pairings[j].starter < later.starter and pairings[j].run < later.run
     }
   }
-}
-
-spec fn go_in_step(pairings: [Pairing], count: Int) -> Bool {
-  pairings.size == count
-    and every i, pairing in pairings { pairing.starter == i and pairing.run == i }
 }
 
 // The 5 s are written out here, and not taken from `leeway`, so that a slip there is noticed.
@@ -45,23 +40,29 @@ fn numbers_agree(starters: [Starter], departures: [Departure]) -> Bool {
   starters.size == departures.size and departures.all(departure => departure.is_separate)
 }
 
+// The first name goes to the first run, and so on until either list ends. A name is sure just if
+// the numbers agree and its run isn't swapped.
+spec fn go_by_count(pairings: [Pairing], starters: [Starter], departures: [Departure]) -> Bool {
+  pairings.size == min(starters.size, departures.size) and every turn, pairing in pairings {
+    pairing.starter == turn
+      and pairing.run == turn
+      and pairing.is_sure
+        == (numbers_agree(starters, departures) and not departures[turn].is_swapped)
+  }
+}
+
 // The departures have to be in order. A starter or a run with no match is in no pairing.
 pub fn pair(starters: [Starter], departures: [Departure], run_up: Int) -> List<Pairing> {
   claim are_in_order(result, starters.size, departures.size)
 
-  // A name is a guess if its time is wrong, or if there are no times and the numbers may differ.
+  // A name is a guess if its time is wrong.
   claim every pairing in result {
     if pairing.is_sure {
       is_on_time(starters[pairing.starter], departures[pairing.run].tick, run_up)
     }
   }
 
-  claim if has_no_times(starters) {
-    every pairing in result { pairing.is_sure == numbers_agree(starters, departures) }
-  }
-
-  // Without times, the first name goes to the first run, and so on until either list ends.
-  claim if has_no_times(starters) { go_in_step(result, min(starters.size, departures.size)) }
+  claim if has_no_times(starters) { go_by_count(result, starters, departures) }
 
   pins = find_pins(starters, departures, run_up)
   var pairings = List<Pairing>(), first_starter = 0, first_run = 0
@@ -80,10 +81,7 @@ pub fn pair(starters: [Starter], departures: [Departure], run_up: Int) -> List<P
       first_starter == 0 and first_run == 0 and pairings.is_empty()
     }
 
-    invariant if has_no_times(starters) and next > 0 {
-      go_in_step(pairings, min(starters.size, departures.size))
-        and every pairing in pairings { pairing.is_sure == numbers_agree(starters, departures) }
-    }
+    invariant if has_no_times(starters) and next > 0 { go_by_count(pairings, starters, departures) }
 
     pin = pins.get(next)
     waiting = starters[first_starter..(pin?.starter else starters.size)]
@@ -154,18 +152,17 @@ fn pair_in_order(starters: [Starter], departures: [Departure], run_up: Int) -> L
     }
   }
 
-  claim if has_no_times(starters) {
-    go_in_step(result, min(starters.size, departures.size))
-      and every pairing in result { pairing.is_sure == numbers_agree(starters, departures) }
-  }
+  claim if has_no_times(starters) { go_by_count(result, starters, departures) }
 
   ticks = departures.map(departure => departure.tick)
-  is_sure = numbers_agree(starters, departures) and every turn, starter in starters {
+  lists_agree = numbers_agree(starters, departures) and every turn, starter in starters {
     starter.start is not some(start) or -leeway <= ticks[turn] - start <= leeway + run_up
   }
 
-  if is_sure {
-    return List.filled_by(starters.size, turn => Pairing { starter: turn, run: turn, is_sure })
+  if lists_agree {
+    return List.filled_by(starters.size, turn => {
+      Pairing { starter: turn, run: turn, is_sure: not departures[turn].is_swapped }
+    })
   }
 
   var pairings = List<Pairing>()
@@ -178,7 +175,7 @@ fn pair_in_order(starters: [Starter], departures: [Departure], run_up: Int) -> L
       if first == end { continue }
     }
 
-    pairings.push(Pairing { starter: index, run: pairings.size, is_sure })
+    pairings.push(Pairing { starter: index, run: pairings.size, is_sure: false })
   }
 
   pairings

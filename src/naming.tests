@@ -3,10 +3,14 @@ fn separate(ticks: [Int]) -> List<Departure> {
 }
 
 // Names each run, given its departure in seconds. A ? marks a guess, and a - a run with no name.
-// The run that left at `part` may be part of another.
-fn names(rows: Str, seconds: [Int], part: Int? = none) -> Text {
-  departures =
-    seconds.map(second => Departure { tick: second * 10_000, is_separate: part != second })
+// The run that left at `part` may be part of another, and those at `swapped` are out of order.
+fn names(rows: Str, seconds: [Int], part: Int? = none, swapped: [Int] = []) -> Text {
+  departures = seconds.map(second => Departure {
+    tick: second * 10_000,
+    is_separate: part != second,
+    is_swapped: swapped.has(second),
+  })
+
   starters = start_list.parse("athlete,start\n" + rows.replace(" ", "\n"))
   var found = List.filled<Text>(seconds.size, "-")
   for pairing in pair(starters, departures, 0) {
@@ -49,6 +53,12 @@ test "a time that fits no run leaves its neighbours unsure" {
 test "a run that may be part of another leaves names unsure as far as the nearest pins" {
   expect names("A, B, C,", [10, 20, 70], part: 20) == "A? B? C?"
   expect names("A, B, C,1:10 D,", [10, 20, 70, 100], part: 20) == "A? B? C D"
+}
+
+test "a swapped run's name is a guess unless it's pinned, and no other name changes" {
+  expect names("A, B, C, D, E,", [10, 40, 42, 44, 70], swapped: [40, 44]) == "A B? C D? E"
+  expect names("A, B,0:40 C,", [10, 40, 50], swapped: [40, 50]) == "A B C?"
+  expect names("A,0:10 B,0:14", [10, 14], swapped: [10, 14]) == "A? B?"
 }
 
 type Gap = Int where 1 <= it <= 15

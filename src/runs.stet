@@ -49,6 +49,14 @@ pub spec fn Run.led(self, other: Run) -> Bool {
   }
 }
 
+pub fn Run.is_ahead_of(self, other: Run) -> Bool {
+  claim result == @led(other)
+
+  turn = @breaks.find_where(own => other.at(own.gate) is not none) else return false
+  own = @breaks[turn]
+  other.at(own.gate) is some(theirs) and own.tick < theirs.tick
+}
+
 // What one gate saw of a run. A section that follows a missed gate starts at the last one passed.
 pub type Split = missed | first(Break) | section(from: Break, to: Break, ticks: Int)
 

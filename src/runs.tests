@@ -32,3 +32,11 @@ test "sections in hundredths add up to the rounded total, whenever the run began
 test "a section of under a hundredth may round to nothing" {
   expect rounded_sections(0, [0, 10, 20, 101]) == [100, 0, 100]
 }
+
+test "only the first gate that two runs share says which was ahead" {
+  (early, late) = (Run(sprint(0)[..3]), Run(sprint(1)[1..]))
+  overtaking = Run([sprint(1)[1], sprint(0)[3]])
+  expect early.is_ahead_of(late) and not late.is_ahead_of(early)
+  expect Run(sprint(0)[1..2] + sprint(9)[3..]).is_ahead_of(overtaking)
+  expect not Run(sprint(0)[..2]).is_ahead_of(Run(sprint(1)[2..]))
+}

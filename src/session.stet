@@ -1,7 +1,8 @@
 // A whole training session: each run with its athlete, and any reason to doubt it.
 import ./breaks { Break, max_duration, ticks_per_second }
+import ./departures
 import ./motion { Motion }
-import ./naming { Departure, Pairing }
+import ./naming { Pairing }
 import ./rivals
 import ./ruling_file { Ruling }
 import ./rulings { Rulings }
@@ -228,24 +229,7 @@ spec fn is_well_timed(run: Run, track: Track, is_confirmed: Bool) -> Bool {
 }
 
 fn pairings_in(sorted: Sorting, starters: [Starter], track: Track) -> List<Pairing> {
-  naming.pair(starters, departures_of(sorted.runs, track), track.longest_run_up())
-}
-
-// An athlete who slows sharply is sorted into two runs, which have no gate in common. Those begin
-// within the time that the track takes at 1 m/s, even after a fall.
-fn departures_of(found: [Run], track: Track) -> List<Departure> {
-  span = track.centimetres(0, track.finish()) * ticks_per_second / 100
-  by_gates = found.sorted_by(run => run.first().tick).group_by(run => run.gates())
-  found.map(run => {
-    may_be_part = by_gates.any((gates, others) => {
-      next = others.partition_point(other => other.first().tick < run.first().tick - span)
-      not run.breaks.any(event => gates.has(event.gate))
-        and others.get(next) is some(other)
-        and other.first().tick <= run.first().tick + span
-    })
-
-    Departure { tick: run.departure(track), is_separate: not may_be_part }
-  })
+  naming.pair(starters, departures.of_runs(sorted.runs, track), track.longest_run_up())
 }
 
 // Returns an item for each run.
