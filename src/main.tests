@@ -946,3 +946,22 @@ test "confirming the other's whole run too gives each their own name" with scena
     expect read_file("bests") == "{bos_long_best}Ann,0.00,100.00,12.1000\n"
   })
 }
+
+// Bo runs 4.1 s at 0:12. Cy falls after 10 m, gets up and finishes.
+const fall_rows = "0,120000,900 1,138000,350 2,150000,300 3,161000,280 "
+  + "0,700000,900 1,718000,350 2,780000,600 3,805000,600"
+
+const bo_and_cy = "athlete,start\nBo,0:12\nCy,\n"
+const bos_old_best = "{bests_header}Bo,0.00,30.00,4.5000\n"
+
+test "a break that follows a comma is refused, even under a heading" with scenarios {
+  with_session(fall_rows, bo_and_cy, bos_old_best, () => {
+    rows = "void,10@718000,fell @ 20 m\nvoid,0@700000,0@120000,false starts\n"
+    printed = run_ruled("ruling,breaks,{each("why", "")}\n{rows}")
+    expect read_file("bests") == bos_old_best
+    expect printed == refused(
+      1,
+      "rulings: line 3: a break belongs under `breaks`, with spaces and not commas between breaks",
+    )
+  })
+}
