@@ -1,3 +1,4 @@
+import random
 import ./samples { sprint, track_of }
 
 // The breaks are 0@10000, 9.14@28500, 20@40500 and 30@52000.
@@ -72,4 +73,30 @@ test "a badly written break is refused" {
 test "a break is refused unless the dump has it at just that gate and tick" {
   word = each("0@9999", "0@10001", "20@10000", "1@28500", "-20@40500", "0@9223372036854775807")
   expect refusal_of_row("drop,20@40500 {word}") == "line 4: the dump has no break {word}"
+}
+
+const places: List<Text> = ["0@10000", "9.14@28500", "20@40500", "30@52000"]
+const remarks: List<Text> = ["", "fell @ 20 m", "20@ the line", "lane@2", "a@b", "\""]
+const separators: List<Text> = [" ", " ", " ", ",", ", ", ",,", ",see ", ",@", "\nvoid,"]
+
+// Types a file in which each break is written once. A break may land in any cell, and a stray quote
+// may join lines. Returns whether the file was read.
+fn check_nothing_lost(seed: Int) -> Bool {
+  var rng = random.new(seed)
+  var text = "ruling,breaks"
+  while rng.chance(0.6) { text.add(",{remarks[rng.below(remarks.size)]}") }
+  for index, place in places {
+    separator = if index == 0 { "\nvoid," } else { separators[rng.below(separators.size)] }
+    if index > 0 and separator.has('\n') { text.add(",{remarks[rng.below(remarks.size)]}") }
+    text.add("{separator}{place}")
+  }
+
+  text.add(",{remarks[rng.below(remarks.size)]}\n")
+  rows = read(text) catch _ { return false }
+  expect rows.flat_map(row => row.breaks) == sprint(1000)
+  true
+}
+
+test "every break that's typed is in a ruling, or else the file is refused" {
+  expect List.filled_by(20_000, seed => check_nothing_lost(seed)).count(was_read => was_read) >= 500
 }
