@@ -85,5 +85,7 @@
 - A file of rulings needs its header even if it has no rulings, and is refused if two columns are
   headed `ruling`, or two `breaks`. Blank rows are skipped as in a start list.
 - A row of rulings may be shorter or longer than the header. But it's refused if a cell past the
-  last heading has an `@`, since breaks that were separated by commas would be lost.
+  last heading has an `@`, or if any cell outside `breaks` has a digit, `@` and a digit together,
+  since a break there would be lost. A heading may have those, unless quotes carry it on to a later
+  line that does.
 - A break that's named twice in one drop or confirm is refused, as it is in two.

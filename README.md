@@ -109,6 +109,9 @@ make your rulings before you use `--bests`, or else correct that file by hand.
 
 The whole file is refused, with the line at fault and nothing saved, for:
 - a missing column, an unknown ruling, or breaks that are missing or badly written
+- a digit, `@` and a digit together in any cell of a row outside `breaks`, even in a remark. So
+  `void,0@700000,0@120000` is refused under any header, but `fell @ 20 m` is a remark
+- an `@` past the last heading, or a stray quote that joins a ruling to the header
 - a break that isn't in the dump, or is named twice among the drops and confirms
 - a confirm with fewer than two breaks, with gates or ticks that don't rise as written, or with a
   section outside `--min-speed` and `--max-speed`

@@ -16,6 +16,14 @@ type Columns { width: Size, ruling: Size, breaks: Size }
 
 fn as_keyword(cell: Str) -> Text { unicode.trim(cell).lower_ascii() }
 
+// This is wider than what `parse_place` accepts, so that a break is noticed in the middle of a
+// remark.
+fn mentions_break(cell: Str) -> Bool {
+  any i in 2..cell.size {
+    cell[i - 2].is_digit() and cell[i - 1] == '@' and cell[i].is_digit()
+  }
+}
+
 fn find_column(name: Str, headings: [Text], line: Size) -> Size {
   column = headings.find_where(heading => heading == name)
     else fail Invalid { line, problem: "no column is headed {name}" }
@@ -29,6 +37,10 @@ fn find_column(name: Str, headings: [Text], line: Size) -> Size {
 fn read_header(edit rows: csv.Reader) -> Columns {
   if not next_filled(edit rows) {
     fail Invalid { line: 1, problem: "no column is headed ruling" }
+  }
+
+  if rows.row.any(heading => heading.cut('\n') is (_, some(below)) and mentions_break(below)) {
+    fail Invalid { line: rows.line, problem: "a quote joins the header to a ruling below it" }
   }
 
   headings = rows.row.map(heading => as_keyword(heading))
@@ -69,6 +81,11 @@ fn Columns.read(self, row: [Text], line: Size, recorded: Timeline, track: Track)
   if words.is_empty() { fail Invalid { line, problem: "the ruling has no breaks" } }
   if any column in @width..row.size { row[column].has('@') } {
     fail Invalid { line, problem: "breaks must be separated by spaces, and not commas" }
+  }
+
+  if any column, cell in row { column != @breaks and mentions_break(cell) } {
+    problem = "a break belongs under `breaks`, with spaces and not commas between breaks"
+    fail Invalid { line, problem }
   }
 
   Ruling { line, verdict, breaks: words.map(word => find_break(word, line, recorded, track)) }

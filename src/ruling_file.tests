@@ -53,6 +53,31 @@ test "a row is refused if its ruling is unknown, or if breaks are missing or wou
     == "line 4: breaks must be separated by spaces, and not commas"
 }
 
+test "a digit, an @ and a digit are refused in any other column, and a remark may have less" {
+  (before, after) = each(("why,", ""), ("", ",why"), ("", ","), ("", ",Breaks 2"))
+  (cell, is_refused) = each(
+    ("20@40500", true),
+    ("1@2", true),
+    ("é a@b as at 5@6 m", true),
+    ("\"two\nlines, 0@1\"", true),
+    ("fell @ 20 m", false),
+    ("20@ 5 @5 5@", false),
+    ("@", false),
+  )
+  row = if before == "" { "void,0@10000,{cell}" } else { "{cell},void,0@10000" }
+  message = "line 3: a break belongs under `breaks`, with spaces and not commas between breaks"
+  expect refusal_of("{before}ruling,breaks{after}\n\n{row}\n")
+    == if is_refused { message } else { none }
+}
+
+test "ditto marks that would hide a ruling are refused, but a heading may show an example" {
+  expect refusal_of("ruling,breaks,why\nvoid,0@10000,\"\nvoid,20@40500,\"\n")
+    == "line 2: a break belongs under `breaks`, with spaces and not commas between breaks"
+  expect refusal_of("ruling,breaks,\"\nvoid,20@40500,\"\n")
+    == "line 1: a quote joins the header to a ruling below it"
+  expect refusal_of("ruling,breaks,why 0@1 is wrong\n") is none
+}
+
 test "a badly written break is refused" {
   word = each(
     "0",
