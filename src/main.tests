@@ -965,3 +965,13 @@ test "a break that follows a comma is refused, even under a heading" with scenar
     )
   })
 }
+
+test "a second file of rulings is refused, even if it's the same one" with scenarios {
+  with_session(fall_rows, bo_and_cy, bos_old_best, () => {
+    write_file("other", "ruling,breaks\nvoid,0@700000\n")
+    again = each("--rulings other", "--rulings=other", "--rulings rulings")
+    printed = run_ruled("ruling,breaks\nvoid,0@120000\n", again)
+    expect read_file("bests") == bos_old_best
+    expect printed == refused(2, "--rulings was given twice (see --help)")
+  })
+}
