@@ -15,8 +15,9 @@
 10. Extra spaces where a name has one, and empty rows in a start list, never change a time, a doubt
     or whether a best is announced.
 11. A refused start list leaves the file of bests as it was.
-12. Every ruling is obeyed, or the file is refused and the bests stay as they were. A dropped break
-    is in no run, a confirmed run has exactly its breaks, and a voided run sets no best.
+12. Every ruling that's given is obeyed, or the command is refused and the bests stay as they were.
+    A dropped break is in no run, a confirmed run has exactly its breaks, and a voided run sets no
+    best.
 13. The order of the rulings never changes a report, and a file with none changes nothing.
 14. A total is never shown as quicker than it was run, and no time is shown a hundredth or more from
     its exact value.

@@ -44,8 +44,10 @@ That prints demo/report.txt. In this part of it, the gate at 20 m missed Dane:
 - `events DUMP` prints the raw breaks as CSV, in ticks of 0.1 ms.
 - `pack EVENTS --out DUMP` makes a new dump from such a CSV, with the old C writer.
 
-The exit code is 1 for a damaged dump or a mistake in a file, 2 for a wrong option or a file that
-can't be read or written, and 3 if the two readers disagree. Doubtful runs aren't errors.
+An option that takes a value may be given only once, so put all of a session's rulings in one file.
+
+The exit code is 1 for a damaged dump or a mistake in a file, 2 for a wrong or repeated option or a
+file that can't be read or written, and 3 if the two readers disagree. Doubtful runs aren't errors.
 
 ## Times in hundredths
 With `--hundredths`, a total is rounded up as at a meet, even over part of the track. So 4.1000 is

@@ -166,7 +166,7 @@ fn complain(cause: Cause, message: Str) -> u8 {
 }
 
 fn main() -> u8 {
-  command = cli.read<Command>("sprintgate") catch e { return cli.report(e) }
+  command = cli.read<Command>("sprintgate", reject_repeats: true) catch e { return cli.report(e) }
   run(command) catch e {
     return match e {
       Failure(failure) => complain(failure.cause, failure.message)

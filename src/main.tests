@@ -975,3 +975,17 @@ test "a second file of rulings is refused, even if it's the same one" with scena
     expect printed == refused(2, "--rulings was given twice (see --help)")
   })
 }
+
+test "so is a second value for any other option" with scenarios {
+  (option, value) = each(
+    ("--gates", "0,20,40,60"),
+    ("--start-list", "list"),
+    ("--bests", "other"),
+    ("--min-speed", "4"),
+  )
+  with_session(fall_rows, bo_and_cy, bos_old_best, () => {
+    expect run_command("{day_command} --min-speed 3 {option} {value}")
+      == refused(2, "{option} was given twice (see --help)")
+    expect read_file("bests") == bos_old_best
+  })
+}
