@@ -989,3 +989,54 @@ test "so is a second value for any other option" with scenarios {
     expect read_file("bests") == bos_old_best
   })
 }
+
+test "one athlete's fall doesn't give an absent athlete a best" with scenarios {
+  stdout = """
+    Run 1 at 0:12: Ann
+       gate    tick  seconds   m/s
+        0 m  120000
+       10 m  138000   1.8000  5.56
+       20 m  150000   1.2000  8.33
+       30 m  161000   1.1000  9.09
+      total           4.1000
+      doubtful: the start list doesn't match the runs here
+
+    Run 2 at 1:10: Bo
+       gate    tick  seconds   m/s
+        0 m  700000
+       10 m  718000   1.8000  5.56
+       20 m
+       30 m
+      total           1.8000        only 0 m to 10 m
+      doubtful: the finish gate missed it
+      doubtful: more than one gate missed it
+      doubtful: the start list doesn't match the runs here
+
+    Run 3 at 1:18: Cy
+       gate    tick  seconds   m/s
+        0 m
+       10 m
+       20 m  780000
+       30 m  805000   2.5000  4.00
+      total           2.5000        only 20 m to 30 m
+      doubtful: the start gate missed it
+      doubtful: more than one gate missed it
+      doubtful: the start list doesn't match the runs here
+
+    Nothing was discarded.
+
+    """
+  saved = "{bests_header}Ann,0.00,30.00,4.5000\n"
+  with_session(fall_rows, "athlete,start\nAnn,0:10\nBo,\nCy,\n", saved, () => {
+    printed = run_command(day_command)
+    expect read_file("bests") == saved
+    expect printed == CommandResult { stdout }
+  })
+}
+
+test "nor does it cost the athlete before them a best, if nobody is absent" with scenarios {
+  with_session(fall_rows, bo_and_cy, bos_old_best, () => {
+    expect run_command(day_command).stdout.contains(" 4.1000\n  personal best, down from 4.5000\n")
+    expect read_file("bests") == "{bests_header}Bo,0.00,30.00,4.1000\n"
+  })
+}
