@@ -84,13 +84,13 @@ fn is_near(starter: Starter, departure: Int, run_up: Int) -> Bool {
 }
 
 // Returns each row and run that are sure of each other, as NOTES.md words it. `swapped` has the
-// runs that are listed out of order, and `parts` each two that may be one athlete's.
+// runs that are listed out of order. Each group may be one athlete's runs, in the order they began.
 pub fn sure_by_the_notes(
   starters: [Starter],
   departures: [Int],
   run_up: Int,
   swapped: [Int] = [],
-  parts: [(Int, Int)] = [],
+  groups: [List<Int>] = [],
 ) -> List<(Int, Int)> {
   // The two ends of the lists count as pins too.
   var pins: List<(Int, Int)> = [(-1, -1)]
@@ -108,7 +108,15 @@ pub fn sure_by_the_notes(
   for i in 1..pins.size {
     (above, below) = (pins[i - 1], pins[i])
     (rows, run_count) = (starters[above.0 + 1..below.0], below.1 - above.1 - 1)
-    if rows.size > run_count {
+
+    // A group counts once, as its pinned run if it has one, and otherwise as its first.
+    var athlete_count = run_count
+    for group in groups {
+      counted = group.first_where(run => pins.any(pin => pin.1 == run)) else group[0]
+      athlete_count -= group.count(run => above.1 < run < below.1 and run != counted)
+    }
+
+    if rows.size > athlete_count {
       if rows[0].start is none { sure.retain(pin => pin != above) }
       if rows[rows.size - 1].start is none { sure.retain(pin => pin != below) }
     } else if rows.size == run_count {
@@ -117,7 +125,7 @@ pub fn sure_by_the_notes(
         starters[row].start is none or is_near(starters[row], departures[run], run_up)
       })
 
-      has_part = stretch.any(((_, run)) => parts.any(((one, other)) => run == one or run == other))
+      has_part = stretch.any(((_, run)) => groups.any(group => group.has(run)))
       if times_agree and not has_part {
         sure.append(stretch.filter(((_, run)) => not swapped.has(run)))
       }

@@ -239,6 +239,31 @@ test "it's right too if one part of a run lies between the gates of the other" {
   check_names_with_easing(-2067848601)
 }
 
+// One athlete has a start time but doesn't run, and an untimed neighbour goes at that time.
+fn count_named_with_stand_in(positions: Str, interval: F64, seed: Int) -> Int {
+  var world = World { track: track_of(positions), rng: random.new(seed) }
+  absent = world.rng.between(1, 4)
+  stand_in = absent + if world.rng.chance(0.5) { 1 } else { -1 }
+  var starters = List<Starter>(), runners = List<Int>()
+  for row in 0..6 {
+    start = 10.0 + F64(if row == stand_in { absent } else { row }) * interval
+    is_timed = row == absent or (row != stand_in and world.rng.chance(0.4))
+    starters.push(Starter { athlete: "{row}", start: if is_timed { ticks(start) } else { none } })
+    if row == absent { continue }
+    world.add_sprint(start, world.between(0.0, 2.0 * world.metres(world.track.finish())))
+    runners.push(row)
+  }
+
+  count_well_named(world, starters, runners)
+}
+
+test "a trusted name is right if someone takes an absent athlete's time, and others ease off" {
+  positions = each("0,10,20,30,40,50", "0,30,60,80,100")
+  interval = each(20.0, 30.0)
+  expect List.filled_by(500, seed => count_named_with_stand_in(positions, interval, seed)).sum()
+    >= 200
+}
+
 // Four athletes leave 8 s apart, and some ease off. The coach confirms some of their true runs.
 fn count_named_after_confirms(positions: Str, seed: Int) -> Int {
   var world = World { track: track_of(positions), rng: random.new(seed) }
