@@ -70,6 +70,10 @@
 - An athlete who slows sharply is shown as two runs. So the numbers never agree where they include a
   run that shares no gate with another, and began within a second of it for each metre of track.
   Confirming part of a track doesn't make it a whole run, so those names stay guesses.
+- In judging whether a name may lack a run, runs that may be one athlete's count as one, even if
+  they're only linked through others. If one of them is pinned, they count for no other name.
+  Otherwise they count where the first of them to begin is listed, which matters if a pin lies
+  among them.
 - A best is kept for each athlete and each pair of first and last distances. Case doesn't count in a
   name, and any stretch of white space inside one is one space, tabs and no-break spaces included.
   Names are shown and saved as typed, and a tie leaves the best as it was.

@@ -11,9 +11,10 @@ import ./start_list { Starter }
 // A start time is noted by hand, so a run can leave this long before or after it.
 const leeway = 5 * ticks_per_second
 
-// `tick` is when a run passed the first gate. A run is separate unless it may be part of
-// another. It's swapped if it and another are listed out of order for the first gate they share.
-pub data Departure { tick: Int, is_separate: Bool, is_swapped: Bool = false }
+// `tick` is when a run passed the first gate. Runs that may be one athlete's have the same `group`,
+// which is the position of the one that began first. A run is swapped if it and another are listed
+// out of order for the first gate that they share.
+pub data Departure { tick: Int, group: Size? = none, is_swapped: Bool = false }
 
 // Each of `starter` and `run` is a position in its list.
 pub data Pairing { starter: Size, run: Size, is_sure: Bool }
@@ -37,7 +38,7 @@ pub spec fn has_no_times(starters: [Starter]) -> Bool {
 }
 
 fn numbers_agree(starters: [Starter], departures: [Departure]) -> Bool {
-  starters.size == departures.size and departures.all(departure => departure.is_separate)
+  starters.size == departures.size and departures.all(departure => departure.group is none)
 }
 
 // The first name goes to the first run, and so on until either list ends. A name is sure just if
@@ -65,6 +66,7 @@ pub fn pair(starters: [Starter], departures: [Departure], run_up: Int) -> List<P
   claim if has_no_times(starters) { go_by_count(result, starters, departures) }
 
   pins = find_pins(starters, departures, run_up)
+  is_counted = once_per_athlete(departures, pins)
   var pairings = List<Pairing>(), first_starter = 0, first_run = 0
   for next in 0..pins.size + 1 {
     invariant first_starter <= starters.size and first_run <= departures.size
@@ -89,7 +91,7 @@ pub fn pair(starters: [Starter], departures: [Departure], run_up: Int) -> List<P
 
     // If a run is lacking, it may be a pinned starter who didn't go, and an untimed neighbour who
     // left at that time.
-    is_lacking = waiting.size > left.size
+    is_lacking = waiting.size > is_counted[first_run..][..left.size].count(counts => counts)
     if is_lacking and next > 0 and waiting[0].start is none {
       pairings[pairings.size - 1].is_sure = false
     }
@@ -112,6 +114,15 @@ pub fn pair(starters: [Starter], departures: [Departure], run_up: Int) -> List<P
   }
 
   pairings
+}
+
+// Says of each run that isn't pinned whether it stands for an athlete. A group stands for one,
+// whose turn is that of its first run, unless a pin has already named them.
+fn once_per_athlete(departures: [Departure], pins: [Pairing]) -> List<Bool> {
+  named = Set.of(pins.filter_map(pin => departures[pin.run].group))
+  List.filled_by(departures.size, run => {
+    departures[run].group is not some(first) or (first == run and not named.has(first))
+  })
 }
 
 // Returns the range of positions in `sorted` that are within the leeway of a span of ticks.

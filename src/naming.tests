@@ -1,13 +1,12 @@
-fn separate(ticks: [Int]) -> List<Departure> {
-  ticks.map(tick => Departure { tick, is_separate: true })
-}
+fn separate(ticks: [Int]) -> List<Departure> { ticks.map(tick => Departure { tick }) }
 
 // Names each run, given its departure in seconds. A ? marks a guess, and a - a run with no name.
-// The run that left at `part` may be part of another, and those at `swapped` are out of order.
-fn names(rows: Str, seconds: [Int], part: Int? = none, swapped: [Int] = []) -> Text {
+// The runs that left at `parts` may be one athlete's, and are given in the order that they began.
+// Those at `swapped` are out of order.
+fn names(rows: Str, seconds: [Int], parts: [Int] = [], swapped: [Int] = []) -> Text {
   departures = seconds.map(second => Departure {
     tick: second * 10_000,
-    is_separate: part != second,
+    group: if parts.has(second) { seconds.find(parts[0]) } else { none },
     is_swapped: swapped.has(second),
   })
 
@@ -51,8 +50,26 @@ test "a time that fits no run leaves its neighbours unsure" {
 }
 
 test "a run that may be part of another leaves names unsure as far as the nearest pins" {
-  expect names("A, B, C,", [10, 20, 70], part: 20) == "A? B? C?"
-  expect names("A, B, C,1:10 D,", [10, 20, 70, 100], part: 20) == "A? B? C D"
+  expect names("A, B, C,", [10, 20, 70], parts: [20]) == "A? B? C?"
+  expect names("A, B, C,1:10 D,", [10, 20, 70, 100], parts: [20]) == "A? B? C D"
+}
+
+test "beside a pin, runs that may be one athlete's count as one" {
+  expect names("A,0:10 B, C,", [12, 70, 78], parts: [70, 78]) == "A? B? C?"
+  expect names("A,0:10 B, C,", [12, 70, 78, 85], parts: [70, 78, 85]) == "A? B? C? -"
+  expect names("A, B, C,1:10", [10, 18, 70], parts: [10, 18]) == "A? B? C?"
+  expect names("A,0:10 B,", [12, 70, 78], parts: [70, 78]) == "A B? -"
+}
+
+test "part of a pinned athlete's run is nobody else's" {
+  expect names("A,0:10 B, C,0:40", [10, 18, 40], parts: [10, 18]) == "A? B? C?"
+  expect names("A,0:10 B, C,0:40", [10, 32, 40], parts: [32, 40]) == "A? B? C?"
+}
+
+test "runs on both sides of a pin count where the first of them began" {
+  expect names("A, B,0:20 C, D,1:10", [10, 20, 30, 70], parts: [10, 30]) == "A? B? C? D?"
+  expect names("A, B,0:20 C, D,1:10", [10, 20, 30, 70], parts: [30, 10]) == "A? B? C? D"
+  expect names("A, B,0:20 C,", [10, 20, 30, 70], parts: [10, 30]) == "A? B C? -"
 }
 
 test "a swapped run's name is a guess unless it's pinned, and no other name changes" {
