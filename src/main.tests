@@ -1040,3 +1040,58 @@ test "nor does it cost the athlete before them a best, if nobody is absent" with
     expect read_file("bests") == "{bests_header}Bo,0.00,30.00,4.1000\n"
   })
 }
+
+// Ann's hand leads her through the gates at 10 and 20 m. Bo runs 4.1 s, and Cy is absent.
+const hand_rows = "0,100000,900 1,119750,130 1,120000,240 2,134750,125 2,135000,230 3,150000,230 "
+  + "0,400000,900 1,418000,350 2,430000,300 3,441000,280"
+
+test "a swinging hand doesn't give a best to an athlete who never ran" with scenarios {
+  stdout = """
+    Run 1 at 0:10: Ann
+       gate    tick  seconds   m/s
+        0 m  100000
+       10 m  119750   1.9750  5.06
+       20 m  134750   1.5000  6.67
+       30 m  150000   1.5250  6.56
+      total           5.0000
+      doubtful: its breaks could be matched another way
+      doubtful: the start list doesn't match the runs here
+
+    Run 2 at 0:12: Bo
+       gate    tick  seconds   m/s
+        0 m
+       10 m  120000
+       20 m  135000   1.5000  6.67
+       30 m
+      total           1.5000        only 10 m to 20 m
+      doubtful: the start gate missed it
+      doubtful: the finish gate missed it
+      doubtful: more than one gate missed it
+      doubtful: its breaks could be matched another way
+      doubtful: the start list doesn't match the runs here
+
+    Run 3 at 0:40: Cy
+       gate    tick  seconds   m/s
+        0 m  400000
+       10 m  418000   1.8000  5.56
+       20 m  430000   1.2000  8.33
+       30 m  441000   1.1000  9.09
+      total           4.1000
+      doubtful: the start list doesn't match the runs here
+
+    Nothing was discarded.
+
+    """
+  with_session(hand_rows, "athlete\nAnn\nBo\nCy\n", cys_old_best, () => {
+    printed = run_command(day_command)
+    expect read_file("bests") == cys_old_best
+    expect printed == CommandResult { stdout }
+  })
+}
+
+test "dropping the hand's breaks settles it" with scenarios {
+  with_session(hand_rows, "athlete\nAnn\nBo\n", cys_old_best, () => {
+    expect not run_ruled("ruling,breaks\ndrop,10@119750 20@134750\n").stdout.contains("doubtful")
+    expect read_file("bests") == "{cys_old_best}Ann,0.00,30.00,5.0000\nBo,0.00,30.00,4.1000\n"
+  })
+}
