@@ -5,6 +5,26 @@ import ./naming { Departure }
 import ./runs { Run }
 import ./track { Track }
 
+// The limits are written out, and not taken from the code that they check.
+pub spec fn may_be_one(run: Run, other: Run, track: Track) -> Bool {
+  could_be_parts(run, other, track) or pass_together(run, other)
+}
+
+spec fn could_be_parts(run: Run, other: Run, track: Track) -> Bool {
+  (run.first().tick - other.first().tick).abs() <= 100 * track.centimetres(0, track.finish())
+    and every own in run.breaks {
+      every theirs in other.breaks { own.gate != theirs.gate }
+    }
+}
+
+spec fn pass_together(run: Run, other: Run) -> Bool {
+  any own in run.breaks {
+    any theirs in other.breaks {
+      own.gate == theirs.gate and (own.tick - theirs.tick).abs() <= 2500
+    }
+  }
+}
+
 // The runs have to be in running order.
 pub fn of_runs(found: [Run], track: Track) -> List<Departure> {
   (groups, is_swapped) = (find_groups(found, track), find_swapped(found))

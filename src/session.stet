@@ -185,6 +185,17 @@ pub fn Session.new(
     }
   }
 
+  // Nor is any run, if two may be one athlete's.
+  claim if naming.has_no_times(starters) {
+    every i, later in result.attempts {
+      every j in 0..i {
+        if departures.may_be_one(later.run, result.attempts[j].run, track) {
+          every attempt in result.attempts { attempt.doubts.has(:unsure_name) }
+        }
+      }
+    }
+  }
+
   // A run's name is the one in its row of the start list.
   claim every attempt in result.attempts {
     attempt.athlete == attempt.row.map(row => starters[row].athlete)

@@ -102,6 +102,18 @@ test "confirming part of a track leaves the names that go by the count as guesse
   expect found.attempts.map(attempt => attempt.doubts.has(:unsure_name)) == [true, true, true]
 }
 
+test "two runs leave names as guesses if they break any gate within 0.25 s, even if confirmed" {
+  (gate, gap) = (each(0..4), each(2500, 2501))
+  behind = sprint(10_000).map(event => {
+    Break { ..event, tick: event.tick + if event.gate == gate { gap } else { 3000 } }
+  })
+
+  rows = each<List<Ruling>>([], [confirm(behind)], [confirm(sprint(10_000)), confirm(behind)])
+  found = session_of(sprint(0) + sprint(10_000) + behind, ["Keisha", "Dane", "Ann"], rows)
+  expect found.attempts.map(attempt => attempt.doubts.has(:unsure_name))
+    == List.filled(3, gap == 2500)
+}
+
 test "a confirmed run may have a hand and a walker's break" {
   run: List<Break> = [hit(0, 14_000, 5), walk_back(0)[2], hit(2, 17_200, 30), hit(3, 18_400, 28)]
   given = walk_back(0) + without_gate(run, 1)
@@ -241,7 +253,8 @@ fn leads(one: Run, other: Run) -> List<Int> {
 
 fn may_be_one_by_the_notes(one: Run, other: Run, track: Track) -> Bool {
   apart = (one.first().tick - other.first().tick).abs()
-  leads(one, other).is_empty() and apart <= 100 * track.centimetres(0, track.finish())
+  (leads(one, other).is_empty() and apart <= 100 * track.centimetres(0, track.finish()))
+    or leads(one, other).any(lead => lead.abs() <= 2500)
 }
 
 // Returns the runs that may be one athlete's, directly or through others, in the order they began.

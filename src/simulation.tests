@@ -264,6 +264,40 @@ test "a trusted name is right if someone takes an absent athlete's time, and oth
     >= 200
 }
 
+// A sprinter's hand leads them through some gates by up to half a metre, and may be nearly as deep
+// as a slim chest. Those hands can make a run of their own.
+fn World.add_sprint_with_hands(edit self, start: F64) {
+  speed = @between(6.0, 9.0)
+  var run = List<Break>()
+  for gate in 0..@track.positions.size {
+    now = start + @metres(gate) / speed + if gate == 0 { 0.0 } else { 0.6 }
+    run.push(@pass(gate, now, if gate == 0 { 0.6 } else { 0.17 }, speed))
+    if gate > 0 and @rng.chance(0.5) {
+      run.push(@pass(gate, now - @between(0.15, 0.5) / speed, @between(0.07, 0.12), speed))
+    }
+  }
+
+  @runs.push(run)
+}
+
+fn count_named_with_hands(positions: Str, seed: Int) -> Int {
+  var world = World { track: track_of(positions), rng: random.new(seed) }
+  var runners = List<Int>()
+  for row in 0..4 {
+    if world.rng.chance(0.2) { continue }
+    world.add_sprint_with_hands(10.0 + 60.0 * F64(row))
+    runners.push(row)
+  }
+
+  starters = List.filled_by(4, row => Starter { athlete: "{row}", start: none })
+  count_well_named(world, starters, runners)
+}
+
+test "a trusted name is right if hands make runs of their own, and some athletes are absent" {
+  positions = each("0,10,20,30", "0,20,40", "0,10,20,30,40,50")
+  expect List.filled_by(1000, seed => count_named_with_hands(positions, seed)).sum() >= 100
+}
+
 // Four athletes leave 8 s apart, and some ease off. The coach confirms some of their true runs.
 fn count_named_after_confirms(positions: Str, seed: Int) -> Int {
   var world = World { track: track_of(positions), rng: random.new(seed) }
