@@ -23,7 +23,7 @@
     its exact value.
 15. `--hundredths` changes no run, name, doubt or discard, and nothing that's saved.
 16. Without start times, a name is a guess if its run and another are listed out of order for the
-    first gate they share.
+    first gate they share, or if any two runs may be one athlete's.
 
 ## Other rules
 - There's one lane, and athletes start one at a time. Several may be on the track at once.
@@ -70,6 +70,8 @@
 - An athlete who slows sharply is shown as two runs. So the numbers never agree where they include a
   run that shares no gate with another, and began within a second of it for each metre of track.
   Confirming part of a track doesn't make it a whole run, so those names stay guesses.
+- A swinging hand can make a second run. So two runs that begin to break the same gate at most
+  0.25 s apart may be one athlete's too, confirmed or not, and the same goes for their names.
 - In judging whether a name may lack a run, runs that may be one athlete's count as one, even if
   they're only linked through others. If one of them is pinned, they count for no other name.
   Otherwise they count where the first of them to begin is listed, which matters if a pin lies

@@ -1,6 +1,7 @@
 // Says when each run left, and whether the other runs make its turn uncertain.
 import graph { UnionFind }
-import ./breaks { Gate, Tick, ticks_per_second }
+import ./breaks { Break, Gate, Tick, max_gates, ticks_per_second }
+import ./hands { longest_swing }
 import ./naming { Departure }
 import ./runs { Run }
 import ./track { Track }
@@ -35,19 +36,33 @@ pub fn of_runs(found: [Run], track: Track) -> List<Departure> {
   })
 }
 
-// A run's position in the running order, and the tick of its first break.
-type Beginning { run: Size, tick: Tick }
+// When a run broke some beam. `run` is its position in the running order.
+type Passing { run: Size, tick: Tick }
+
+// Returns the runs' passings of the gates that are chosen, in order of time.
+fn passings_of(found: [Run], choose: pure fn(Run) -> Break?) -> List<Passing> {
+  List
+    .filled_by(found.size, run => choose(found[run])
+      .map(event => Passing { run, tick: event.tick }))
+    .filter_map(passing => passing)
+    .sorted_by(passing => passing.tick)
+}
+
+// The passings have to be in order of time.
+fn between(passings: [Passing], earliest: Int, latest: Int) -> [Passing] {
+  later = passings[passings.partition_point(passing => passing.tick < earliest)..]
+  later[..later.partition_point(passing => passing.tick <= latest)]
+}
 
 // Groups the runs that may be one athlete's, directly or through others. Returns the first to begin
 // in each run's group, or none for a run that's in no group.
 fn find_groups(found: [Run], track: Track) -> List<Size?> {
-  beginnings = List
-    .filled_by(found.size, run => Beginning { run, tick: found[run].first().tick })
-    .sorted_by(began => began.tick)
+  beginnings = passings_of(found, run => run.first())
   by_gates = beginnings.group_by(began => found[began.run].gates())
+  at_gate = List.filled_by(max_gates, gate => passings_of(found, run => run.at(gate)))
   var linked = UnionFind.new(), is_linked = List<Bool>()
   for index, run in found {
-    others = other_parts(run, by_gates, track)
+    others = other_parts(run, by_gates, track) + alongside(index, run, at_gate)
     for other in others { _ = linked.union(index, other) }
     is_linked.push(not others.is_empty())
   }
@@ -64,18 +79,28 @@ fn find_groups(found: [Run], track: Track) -> List<Size?> {
 //
 // Of the runs with the same gates, this returns just the nearest on each side. If every run is
 // linked to those, it's linked to the further ones through them.
-fn other_parts(run: Run, by_gates: Map<List<Gate>, List<Beginning>>, track: Track) -> List<Size> {
-  span = track.centimetres(0, track.finish()) * ticks_per_second / 100
+fn other_parts(run: Run, by_gates: Map<List<Gate>, List<Passing>>, track: Track) -> List<Size> {
+  (began, span) = (run.first().tick, track.centimetres(0, track.finish()) * ticks_per_second / 100)
   var parts = List<Size>()
   for gates, others in by_gates {
     if run.breaks.any(event => gates.has(event.gate)) { continue }
-    next = others.partition_point(other => other.tick < run.first().tick)
-    for other in others[max(next - 1, 0)..min(next + 1, others.size)] {
-      if (other.tick - run.first().tick).abs() <= span { parts.push(other.run) }
-    }
+    if between(others, began - span, began - 1).last() is some(other) { parts.push(other.run) }
+    if between(others, began, began + span).first() is some(other) { parts.push(other.run) }
   }
 
   parts
+}
+
+// A swinging hand can make a run of its own, beside the body's.
+fn alongside(index: Size, run: Run, at_gate: [List<Passing>]) -> List<Size> {
+  var others = List<Size>()
+  for own in run.breaks {
+    for other in between(at_gate[own.gate], own.tick - longest_swing, own.tick + longest_swing) {
+      if other.run != index { others.push(other.run) }
+    }
+  }
+
+  others
 }
 
 // Says of each run whether it and another are listed out of order for the first gate that they

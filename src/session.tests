@@ -134,7 +134,8 @@ test "confirming either of two close runs clears both" {
 }
 
 test "a briefer break beside a confirmed one is still a hand, or may be one" {
-  (lasting, breaks_kept, doubts) = each<(Int, Int, List<Doubt>)>((60, 3, []), (45, 4, [:contested]))
+  (lasting, breaks_kept, doubts) =
+    each<(Int, Int, List<Doubt>)>((60, 3, []), (45, 4, [:contested, :unsure_name]))
   ahead = sprint(0)[..2] + [hit(2, 3360, lasting), hit(3, 4200, 28)]
   behind = session_of(ahead + sprint(400), ["Keisha", "Dane"], [confirm(ahead)]).attempts[1]
   expect behind.run.breaks.size == breaks_kept and behind.doubts == doubts
