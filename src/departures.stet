@@ -26,7 +26,7 @@ spec fn pass_together(run: Run, other: Run) -> Bool {
   }
 }
 
-// The runs have to be in running order.
+// Returns an item for each run, in the order that they're listed.
 pub fn of_runs(found: [Run], track: Track) -> List<Departure> {
   (groups, is_swapped) = (find_groups(found, track), find_swapped(found))
   List.filled_by(found.size, index => Departure {

@@ -247,32 +247,6 @@ test "so do those of a thousand sessions, which have every mix of rulings betwee
   }
 }
 
-// Returns by how many ticks the first run was ahead at each gate that the two share.
-fn leads(one: Run, other: Run) -> List<Int> {
-  one.breaks.filter_map(own => other.at(own.gate).map(theirs => theirs.tick - own.tick))
-}
-
-fn may_be_one_by_the_notes(one: Run, other: Run, track: Track) -> Bool {
-  apart = (one.first().tick - other.first().tick).abs()
-  (leads(one, other).is_empty() and apart <= 100 * track.centimetres(0, track.finish()))
-    or leads(one, other).any(lead => lead.abs() <= 2500)
-}
-
-// Returns the runs that may be one athlete's, directly or through others, in the order they began.
-fn groups_by_the_notes(found: [Run], track: Track) -> List<List<Int>> {
-  var labels = List.filled_by(found.size, index => Int(index))
-  for i, later in found {
-    for j, earlier in found[..i] {
-      if may_be_one_by_the_notes(later, earlier, track) {
-        labels = labels.map(label => if label == labels[i] { labels[j] } else { label })
-      }
-    }
-  }
-
-  as_begun = List.filled_by(found.size, index => Int(index)).sorted_by(i => found[i].first().tick)
-  as_begun.group_by(index => labels[index]).values().filter(group => group.size > 1)
-}
-
 // Compares every two runs of a session, to work out which of its names are sure. Returns whether
 // some are out of order while a name is still sure.
 fn check_names(seed: Int) -> Bool {
@@ -280,14 +254,9 @@ fn check_names(seed: Int) -> Bool {
   var rng = random.new(seed)
   attempts = session_under(draw_rulings(edit rng, drawn), drawn).attempts
   (found, track) = (attempts.map(attempt => attempt.run), drawn_track(drawn))
-  var swapped = List<Int>()
-  for i, later in found {
-    for j, earlier in found[..i] {
-      if leads(later, earlier).first() is some(lead) and lead > 0 { swapped.extend([i, j]) }
-    }
-  }
-
-  (ticks, groups) = (found.map(run => run.departure(track)), groups_by_the_notes(found, track))
+  ticks = found.map(run => run.departure(track))
+  swapped = departures.swapped_by_the_notes(found)
+  groups = departures.groups_by_the_notes(found, track)
   sure = naming.sure_by_the_notes(drawn.starters, ticks, track.longest_run_up(), swapped, groups)
   for index, attempt in attempts {
     expect attempt.doubts.has(:unsure_name) != (attempt.row is some(row) and sure.has((row, index)))
