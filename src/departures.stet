@@ -28,6 +28,18 @@ spec fn pass_together(run: Run, other: Run) -> Bool {
 
 // Returns an item for each run, in the order that they're listed.
 pub fn of_runs(found: [Run], track: Track) -> List<Departure> {
+  claim result.size == found.size
+  claim every i, run in found {
+    if run.first().gate == 0 { result[i].tick == run.first().tick }
+  }
+
+  claim every i, later in found {
+    every j in 0..i {
+      (if later.led(found[j]) { result[i].is_swapped and result[j].is_swapped })
+        and if may_be_one(later, found[j], track) { result[i].group is not none }
+    }
+  }
+
   (groups, is_swapped) = (find_groups(found, track), find_swapped(found))
   List.filled_by(found.size, index => Departure {
     tick: found[index].departure(track),
@@ -41,6 +53,12 @@ type Passing { run: Size, tick: Tick }
 
 // Returns the runs' passings of the gates that are chosen, in order of time.
 fn passings_of(found: [Run], choose: pure fn(Run) -> Break?) -> List<Passing> {
+  claim is_in_time_order(result)
+  claim every passing in result { passing.run < found.size }
+  claim every index, run in found {
+    if choose(run) is some(event) { result.has(Passing { run: index, tick: event.tick }) }
+  }
+
   List
     .filled_by(found.size, run => choose(found[run])
       .map(event => Passing { run, tick: event.tick }))
@@ -48,8 +66,18 @@ fn passings_of(found: [Run], choose: pure fn(Run) -> Break?) -> List<Passing> {
     .sorted_by(passing => passing.tick)
 }
 
-// The passings have to be in order of time.
+spec fn is_in_time_order(passings: [Passing]) -> Bool {
+  every i, later in passings {
+    every j in 0..i { passings[j].tick <= later.tick }
+  }
+}
+
 fn between(passings: [Passing], earliest: Int, latest: Int) -> [Passing] {
+  proved require is_in_time_order(passings)
+  claim every passing in passings {
+    if earliest <= passing.tick <= latest { result.has(passing) }
+  }
+
   later = passings[passings.partition_point(passing => passing.tick < earliest)..]
   later[..later.partition_point(passing => passing.tick <= latest)]
 }
@@ -57,12 +85,43 @@ fn between(passings: [Passing], earliest: Int, latest: Int) -> [Passing] {
 // Groups the runs that may be one athlete's, directly or through others. Returns the first to begin
 // in each run's group, or none for a run that's in no group.
 fn find_groups(found: [Run], track: Track) -> List<Size?> {
+  claim result.size == found.size
+  claim every i, run in found {
+    every j in 0..i {
+      if may_be_one(run, found[j], track) { result[i] is not none }
+    }
+  }
+
   beginnings = passings_of(found, run => run.first())
   by_gates = beginnings.group_by(began => found[began.run].gates())
   at_gate = List.filled_by(max_gates, gate => passings_of(found, run => run.at(gate)))
+  prove every j, run in found {
+    by_gates.get(run.gates()) is some(others)
+      and others.has(Passing { run: j, tick: run.first().tick })
+  }
+
+  prove every j, run in found {
+    every own in run.breaks { at_gate[own.gate].has(Passing { run: j, tick: own.tick }) }
+  }
+
   var linked = UnionFind.new(), is_linked = List<Bool>()
   for index, run in found {
+    invariant is_linked.size == index
+    invariant every i in 0..index {
+      every j in 0..i {
+        if may_be_one(found[i], found[j], track) { is_linked[i] }
+      }
+    }
+
     others = other_parts(run, by_gates, track) + alongside(index, run, at_gate)
+    prove every j in 0..index {
+      if could_be_parts(run, found[j], track) { not others.is_empty() }
+    }
+
+    prove every j in 0..index {
+      if pass_together(run, found[j]) { not others.is_empty() }
+    }
+
     for other in others { _ = linked.union(index, other) }
     is_linked.push(not others.is_empty())
   }
@@ -80,6 +139,16 @@ fn find_groups(found: [Run], track: Track) -> List<Size?> {
 // Of the runs with the same gates, this returns just the nearest on each side. If every run is
 // linked to those, it's linked to the further ones through them.
 fn other_parts(run: Run, by_gates: Map<List<Gate>, List<Passing>>, track: Track) -> List<Size> {
+  proved require every _, others in by_gates { is_in_time_order(others) }
+  claim every gates, others in by_gates {
+    every other in others {
+      if (every own in run.breaks { not gates.has(own.gate) })
+          and (other.tick - run.first().tick).abs() <= 100 * track.centimetres(0, track.finish()) {
+        not result.is_empty()
+      }
+    }
+  }
+
   (began, span) = (run.first().tick, track.centimetres(0, track.finish()) * ticks_per_second / 100)
   var parts = List<Size>()
   for gates, others in by_gates {
@@ -93,6 +162,14 @@ fn other_parts(run: Run, by_gates: Map<List<Gate>, List<Passing>>, track: Track)
 
 // A swinging hand can make a run of its own, beside the body's.
 fn alongside(index: Size, run: Run, at_gate: [List<Passing>]) -> List<Size> {
+  proved require at_gate.size == max_gates
+    and every passings in at_gate { is_in_time_order(passings) }
+  claim every own in run.breaks {
+    every other in at_gate[own.gate] {
+      if other.run != index and (other.tick - own.tick).abs() <= 2500 { not result.is_empty() }
+    }
+  }
+
   var others = List<Size>()
   for own in run.breaks {
     for other in between(at_gate[own.gate], own.tick - longest_swing, own.tick + longest_swing) {
@@ -103,13 +180,36 @@ fn alongside(index: Size, run: Run, at_gate: [List<Passing>]) -> List<Size> {
   others
 }
 
+spec fn marks_swaps(found: [Run], count: Int, is_swapped: [Bool]) -> Bool {
+  every i in 0..count {
+    every j in 0..i {
+      if found[i].led(found[j]) { is_swapped[i] and is_swapped[j] }
+    }
+  }
+}
+
 // Says of each run whether it and another are listed out of order for the first gate that they
 // share. That can happen if either's departure is an estimate.
 fn find_swapped(found: [Run]) -> List<Bool> {
+  claim result.size == found.size
+  claim marks_swaps(found, found.size, result)
+
   // Looking back from a run, there's no need to go past a point before which all had finished.
   var finished_by = List<Int>(), is_swapped = List.filled(found.size, false)
   for i, later in found {
+    invariant finished_by.size == i and is_swapped.size == found.size
+    invariant every j, tick in finished_by {
+      every k in 0..j + 1 { found[k].last().tick <= tick }
+    }
+
+    invariant marks_swaps(found, i, is_swapped)
+
     for j in reverse 0..i {
+      invariant is_swapped.size == found.size and marks_swaps(found, i, is_swapped)
+      invariant every k in j..i {
+        if later.led(found[k]) { is_swapped[i] and is_swapped[k] }
+      }
+
       if finished_by[j] <= later.first().tick { break }
       if later.is_ahead_of(found[j]) {
         is_swapped[i] = true

@@ -240,6 +240,19 @@ spec fn is_well_timed(run: Run, track: Track, is_confirmed: Bool) -> Bool {
 }
 
 fn pairings_in(sorted: Sorting, starters: [Starter], track: Track) -> List<Pairing> {
+  claim if naming.has_no_times(starters) {
+    every i, later in sorted.runs {
+      every j in 0..i {
+        every pairing in result {
+          if pairing.is_sure {
+            not departures.may_be_one(later, sorted.runs[j], track)
+              and if later.led(sorted.runs[j]) { pairing.run != i and pairing.run != j }
+          }
+        }
+      }
+    }
+  }
+
   naming.pair(starters, departures.of_runs(sorted.runs, track), track.longest_run_up())
 }
 
@@ -253,6 +266,11 @@ fn pairing_of_each(sorted: Sorting, starters: [Starter], track: Track) -> List<P
   }
 
   claim every pairing in pairings_in(sorted, starters, track) { result[pairing.run] == pairing }
+  claim every i, found in result {
+    every j in 0..i {
+      if result[j] is some(above) and found is some(below) { above.starter < below.starter }
+    }
+  }
 
   var by_run = List.filled<Pairing?>(sorted.runs.size, none)
   for pairing in pairings_in(sorted, starters, track) { by_run[pairing.run] = pairing }
@@ -291,6 +309,7 @@ fn doubts_about(
       and is_name_sure
       and not is_contested
       and not rulings.voids(run))
+  claim result.has(:unsure_name) == not is_name_sure
   claim result.has(:voided) == any event in run.breaks { rulings.voided.has(event) }
 
   var doubts = List<Doubt>()
