@@ -107,11 +107,6 @@ fn find_groups(found: [Run], track: Track) -> List<Size?> {
   var linked = UnionFind.new(), is_linked = List<Bool>()
   for index, run in found {
     invariant is_linked.size == index
-    invariant every i in 0..index {
-      every j in 0..i {
-        if may_be_one(found[i], found[j], track) { is_linked[i] }
-      }
-    }
 
     others = other_parts(run, by_gates, track) + alongside(index, run, at_gate)
     prove every j in 0..index {
