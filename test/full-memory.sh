@@ -52,3 +52,23 @@ BEGIN {
 [ "$(grep -c 'dropped by the coach$' report)" -eq 28000 ]
 [ "$(grep -c 'hand$' report)" -eq 9285 ]
 [ "$(grep -c ',0.00,30.00,4.2000$' ruled.csv)" -eq 3500 ]
+
+# In another full memory, each of 10,000 sprinters has a hand that makes a second run. Every other
+# one has a start time, which both of their runs fit, so no name is sure.
+awk 'function hit(gate, after, duration) { printf "%d,%.0f,%d\n", gate, start + after, duration }
+BEGIN {
+  print "gate,tick,duration"
+  print "athlete,start" > "list.csv"
+  for (run = 0; run < 10000; run++) {
+    print "Athlete " run "," (run % 2 ? run ":00" : "") > "list.csv"
+    start = run * 600000
+    hit(0, 0, 900); hit(1, 19750, 130); hit(1, 20000, 240)
+    hit(2, 34750, 125); hit(2, 35000, 230); hit(3, 50000, 230)
+  }
+  for (flicker = 0; flicker < 5178; flicker++) hit(2, 100000 + flicker * 10, 3)
+}' > events.csv
+
+"$PROGRAM" pack events.csv --out hands.dump
+[ "$(wc -c < hands.dump)" -eq $((6 + 5 * 65535 + 2)) ]
+"$PROGRAM" runs hands.dump --gates 0,10,20,30 --start-list list.csv > report
+[ "$(grep -c 'match the runs here$' report)" -eq 20000 ]
