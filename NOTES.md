@@ -57,15 +57,16 @@
   - in place of the run's own, if it's over half as long, or is 10 cm deep at the section's speed.
     Depth doesn't count within 0.25 s of a standing start, which is one before 5 m whose first
     section takes 0.4 s more than 12.5 m/s would
-  - at a gate that the run missed, if it's that deep in another run, and doesn't just fill the blank.
+  - at a gate that the run missed, if it's that deep in another run, and doesn't just fill the
+    blank.
 - A start time fits a run that passes the first gate from 5 s before it to 5 s after, plus a second
   for every 3 m of run-up. So a time that's noted at a flying sprint's first gate fits too. With
   gates at 60 and 70 m, times then pin names only if starts are about 20 s apart or more.
 - A start time pins a name to a run if each is the only one that fits the other. Between pins,
   names go in order, and are guesses unless the numbers and any times agree. A pin is a guess too if
   the name beside it has no time and may lack a run.
-- Runs are listed by when they passed the first gate, which is estimated if it missed them. If one is
-  listed before another that was ahead at the first gate they share, each one's name is a guess
+- Runs are listed by when they passed the first gate, which is estimated if it missed them. If one
+  is listed before another that was ahead at the first gate they share, each one's name is a guess
   unless it's pinned. No other name changes.
 - An athlete who slows sharply is shown as two runs. So the numbers never agree where they include a
   run that shares no gate with another, and began within a second of it for each metre of track.

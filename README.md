@@ -119,6 +119,37 @@ The whole file is refused, with the line at fault and nothing saved, for:
   section outside `--min-speed` and `--max-speed`
 - a void of a break that's in no run, once the other rulings are applied.
 
+## When a name is a guess
+A run whose name is a guess says "the start list doesn't match the runs here", and sets no best. A
+start time *pins* a name to a run if each is the only one that fits the other. Between pins, names
+go in order, and are guesses if the numbers or the times don't agree. They're also guesses in these
+cases.
+
+**Two runs are out of order.** A run that has no break at the first gate is listed by an estimate of
+when it left. If a run is listed before another that was ahead of it at the first gate they share,
+each one's name is a guess unless it's pinned. No other name changes. Say that Bo leaves 8 s after
+Ann and eases to a jog, so his start is discarded and his run is listed first. Confirming her run
+doesn't settle that. Confirm his whole run too, with its start, and each gets their own name:
+
+    ruling,breaks
+    confirm,0@100000 60@177000 80@199000 100@221000
+    confirm,0@180000 60@260000 80@316000 100@374000
+
+If the first gate never saw him, give her a start time. That settles her name if it pins it.
+
+**Two runs may be one athlete's.** Then no name is sure by the count, as far as the nearest pins, or
+on the whole list if it has no times. That's so, even for confirmed runs, if they:
+- share no gate, and began within a second of each other for each metre of track, as after a fall.
+  Confirm the whole run, or drop one part.
+- begin to break the same gate at most 0.25 s apart, as when a hand swings ahead of the body. Drop
+  the hand's breaks, which are the briefer ones at those gates, as in `drop,10@119750 20@134750`.
+  They may be in either run, and confirming a run doesn't settle it. If two athletes really were
+  that close, the other names need start times.
+
+**A pinned athlete may not have run.** A pin is a guess if the name beside it has no time and may
+lack a run, since that athlete could have gone in their place. For this, runs that may be one
+athlete's count as one. A start time for that neighbour can settle it.
+
 ## What's proved
 These rules are proved of the code that works out runs, names, doubts and bests. The way there and
 back is only tested: reading the files, handing on what was read and found, laying out the report
@@ -144,12 +175,16 @@ Names, where a trusted run is one with no doubt:
   by another second for every 3 m of run-up to that gate.
 - If the list has no times, a run is trusted only if as many runs were found as there are rows. The
   first run then has the first name, and so on.
+- If the list has no times, a name is a guess if its run and another are listed out of order for the
+  first gate they share. Every name is a guess if any two runs may be one athlete's, in either of
+  the ways above. That these rules leave other names alone is only tested.
 - A start list that's refused gets no report, and no bests are saved. Which lists are refused is
   only tested.
 
 Rulings:
 - Every ruling that's read from the file is obeyed, or else there's no report and no bests are
-  saved. That none is lost in reading, and which files are refused, are only tested.
+  saved. That none is lost in reading, which files are refused, and that a second `--rulings` is
+  refused, are only tested.
 - A dropped break is in no run, and is discarded as dropped. A confirmed run has exactly its breaks.
   A voided break is in a run that's doubted as voided, and so sets no best.
 
@@ -191,12 +226,16 @@ differ. Others go through the whole command with rulings, and have to save the s
 Rulings are drawn for over a thousand sessions (src/session.tests), and others go through the whole
 command. Their order has to change nothing, a drop has to give what a dump without those breaks
 would, and a void has to change no other run. A confirmed run has to leave the others as dropping it
-would, apart from names and possible hands. A file with no rulings has to change nothing.
+would, apart from names and possible hands. A file with no rulings has to change nothing. In files
+with stray commas and ditto marks, each break has to be in a ruling, or else the file is refused.
+
+The names in thousands of crowded sessions, with and without start times, are held against a model
+that compares every two runs (src/session.tests and src/departures.tests).
 
 The judgement is only tested too: what's a hand, a walker or a plausible section, which breaks make
-a run, which starts are odd, whether a run's breaks could be matched another way, whether two runs
-may be one athlete's, and which names are guesses on a list with times. It's tested on simulated
-sessions (src/simulation.tests), and has never seen a real dump.
+a run, which starts are odd, whether a run's breaks could be matched another way, and which names
+are guesses on a list with times. It's tested on simulated sessions (src/simulation.tests), and has
+never seen a real dump.
 
 ## What can still fool it
 These are known to give a wrong time or name with no doubt, and so a wrong best:
@@ -212,3 +251,9 @@ These are known to give a wrong time or name with no doubt, and so a wrong best:
   with two or three gates. Start times stop the shift, unless flying sprints are close together.
 - Several athletes are on a long track at once, and some ease off. One's breaks may be shared out
   among doubtful runs while another's make two, which shifts a confirmed run's name in the same way.
+- One athlete makes two runs that share a gate, but are over 0.25 s apart at each one that they
+  share. They count as two, and so can make up for an absent athlete.
+- A run that missed the first gate is listed in the wrong place, but is in order at the first gate
+  that it shares with its neighbour, because one had overtaken the other by then.
+- A break outside `breaks` that's written with spaces, as in `0 @ 120000`, is taken for a remark,
+  and so is left out of its ruling.
