@@ -26,7 +26,8 @@ spec fn pass_together(run: Run, other: Run) -> Bool {
   }
 }
 
-// Returns an item for each run, in the order that they're listed.
+// Returns an item for each run, in the order that they're listed. The claims say that no swap and
+// no possible pair is missed, though the searches below compare only runs that are close in time.
 pub fn of_runs(found: [Run], track: Track) -> List<Departure> {
   claim result.size == found.size
   claim every i, run in found {
@@ -51,7 +52,7 @@ pub fn of_runs(found: [Run], track: Track) -> List<Departure> {
 // When a run broke some beam. `run` is its position in the running order.
 type Passing { run: Size, tick: Tick }
 
-// Returns the runs' passings of the gates that are chosen, in order of time.
+// Returns a passing for each run that has a chosen break, in order of time.
 fn passings_of(found: [Run], choose: pure fn(Run) -> Break?) -> List<Passing> {
   claim is_in_time_order(result)
   claim every passing in result { passing.run < found.size }
@@ -59,11 +60,11 @@ fn passings_of(found: [Run], choose: pure fn(Run) -> Break?) -> List<Passing> {
     if choose(run) is some(event) { result.has(Passing { run: index, tick: event.tick }) }
   }
 
-  List
-    .filled_by(found.size, run => choose(found[run])
-      .map(event => Passing { run, tick: event.tick }))
-    .filter_map(passing => passing)
-    .sorted_by(passing => passing.tick)
+  chosen = List.filled_by(found.size, run => {
+    choose(found[run]).map(event => Passing { run, tick: event.tick })
+  })
+
+  chosen.filter_map(passing => passing).sorted_by(passing => passing.tick)
 }
 
 spec fn is_in_time_order(passings: [Passing]) -> Bool {
