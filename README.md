@@ -146,6 +146,8 @@ on the whole list if it has no times. That's so, even for confirmed runs, if the
   They may be in either run, and confirming a run doesn't settle it. If two athletes really were
   that close, the other names need start times.
 
+The numbers then still have to agree, so take anyone who didn't run off the list.
+
 **A pinned athlete may not have run.** A pin is a guess if the name beside it has no time and may
 lack a run, since that athlete could have gone in their place. For this, runs that may be one
 athlete's count as one. A start time for that neighbour can settle it.
