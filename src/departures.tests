@@ -1,4 +1,5 @@
-// The model here compares every two runs, as NOTES.md words its rules.
+// The model here compares every two runs, as README.md words its rules under "When a name is a
+// guess". NOTES.md adds, under "Names", that runs may be linked through others.
 import random
 import ./samples { track_of }
 
@@ -7,18 +8,18 @@ fn leads(one: Run, other: Run) -> List<Int> {
   one.breaks.filter_map(own => other.at(own.gate).map(theirs => theirs.tick - own.tick))
 }
 
-fn may_be_one_by_the_notes(one: Run, other: Run, track: Track) -> Bool {
+fn model_may_be_one(one: Run, other: Run, track: Track) -> Bool {
   apart = (one.first().tick - other.first().tick).abs()
   (leads(one, other).is_empty() and apart <= 100 * track.centimetres(0, track.finish()))
     or leads(one, other).any(lead => lead.abs() <= 2500)
 }
 
 // Returns the runs that may be one athlete's, directly or through others, in the order they began.
-pub fn groups_by_the_notes(found: [Run], track: Track) -> List<List<Int>> {
+pub fn model_groups(found: [Run], track: Track) -> List<List<Int>> {
   var labels = List.filled_by(found.size, index => Int(index))
   for i, later in found {
     for j, earlier in found[..i] {
-      if may_be_one_by_the_notes(later, earlier, track) {
+      if model_may_be_one(later, earlier, track) {
         labels = labels.map(label => if label == labels[i] { labels[j] } else { label })
       }
     }
@@ -28,7 +29,7 @@ pub fn groups_by_the_notes(found: [Run], track: Track) -> List<List<Int>> {
   as_begun.group_by(index => labels[index]).values().filter(group => group.size > 1)
 }
 
-pub fn swapped_by_the_notes(found: [Run]) -> List<Int> {
+pub fn model_swapped(found: [Run]) -> List<Int> {
   var swapped = List<Int>()
   for i, later in found {
     for j, earlier in found[..i] {
@@ -52,7 +53,7 @@ fn draw_run(edit rng: random.Rng, spread: Int) -> Run {
   Run(given)
 }
 
-test "in any order and however crowded, runs are grouped and swapped as the notes say" {
+test "in any order and however crowded, runs are grouped and swapped as in a plain model" {
   // This takes 2 s at 1 m/s.
   track = track_of("0,0.5,1,1.5,2")
   spread = each(10, 40, 150)
@@ -60,7 +61,7 @@ test "in any order and however crowded, runs are grouped and swapped as the note
     var rng = random.new(seed), found = List<Run>()
     for _ in 0..rng.below(12) { found.push(draw_run(edit rng, spread)) }
 
-    (groups, swapped) = (groups_by_the_notes(found, track), swapped_by_the_notes(found))
+    (groups, swapped) = (model_groups(found, track), model_swapped(found))
     for index, departure in of_runs(found, track) {
       expect departure.is_swapped == swapped.has(index)
       expect departure.group.map(first => Int(first))

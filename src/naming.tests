@@ -100,9 +100,10 @@ fn is_near(starter: Starter, departure: Int, run_up: Int) -> Bool {
   starter.start is some(start) and start - 50_000 <= departure <= start + run_up + 50_000
 }
 
-// Returns each row and run that are sure of each other, as NOTES.md words it. `swapped` has the
-// runs that are listed out of order. Each group may be one athlete's runs, in the order they began.
-pub fn sure_by_the_notes(
+// Returns each row and run that are sure of each other, as README.md words it under "When a name is
+// a guess", and NOTES.md under "Names". `swapped` has the runs that are listed out of order. Each
+// group may be one athlete's runs, in the order they began.
+pub fn model_sure_names(
   starters: [Starter],
   departures: [Int],
   run_up: Int,
@@ -152,7 +153,7 @@ pub fn sure_by_the_notes(
   sure.sorted()
 }
 
-test "on every short list, the sure names are those that the notes give" {
+test "on every short list, the sure names are those of a plain model" {
   run_up = each(0, 40_000)
 
   // At each of these moments there may be a run, and a row with or without a time.
@@ -169,6 +170,6 @@ test "on every short list, the sure names are those that the notes give" {
 
     sure = pair(starters, separate(departures), run_up).filter(pairing => pairing.is_sure)
     expect sure.map(pairing => (Int(pairing.starter), Int(pairing.run)))
-      == sure_by_the_notes(starters, departures, run_up)
+      == model_sure_names(starters, departures, run_up)
   }
 }

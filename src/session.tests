@@ -255,9 +255,9 @@ fn check_names(seed: Int) -> Bool {
   attempts = session_under(draw_rulings(edit rng, drawn), drawn).attempts
   (found, track) = (attempts.map(attempt => attempt.run), drawn_track(drawn))
   ticks = found.map(run => run.departure(track))
-  swapped = departures.swapped_by_the_notes(found)
-  groups = departures.groups_by_the_notes(found, track)
-  sure = naming.sure_by_the_notes(drawn.starters, ticks, track.longest_run_up(), swapped, groups)
+  swapped = departures.model_swapped(found)
+  groups = departures.model_groups(found, track)
+  sure = naming.model_sure_names(drawn.starters, ticks, track.longest_run_up(), swapped, groups)
   for index, attempt in attempts {
     expect attempt.doubts.has(:unsure_name) != (attempt.row is some(row) and sure.has((row, index)))
   }
@@ -265,7 +265,7 @@ fn check_names(seed: Int) -> Bool {
   not swapped.is_empty() and not sure.is_empty()
 }
 
-test "on a crowded track, the sure names are those that the notes give" (seed: Int) {
+test "on a crowded track, the sure names are those of a plain model" (seed: Int) {
   _ = check_names(seed)
 }
 
