@@ -1,4 +1,12 @@
-// These tests run the real main, and the real C code, on a simulated machine.
+// Sets the scene for the tests in command/, which has a file for each subject. They run the real
+// main, and the real C code, on a simulated machine. Each makes a Scene and plays it:
+//
+//   test "a list of one athlete names the one run" with scenarios {
+//     scene = Scene { ..three_gates, list: "athlete\nBo\n" }
+//     scene.play(() => {
+//       expect scene.run().stdout.starts_with("Run 1 at 0:05: Bo\n")
+//     })
+//   }
 import random
 import server/scenarios {
   CommandResult, check_all_or_nothing, check_concurrent, read_file, run_command, write_file,
@@ -7,6 +15,50 @@ import ./drawn { Drawn, draw }
 import ./drawn_rulings { as_csv, draw_rulings, is_section, named_by, session_under }
 import ./legacy { Legacy }
 import ./ruling_file { Ruling, Verdict }
+
+// What the coach has after a session. Each break is written as gate,tick,duration, with white space
+// between one break and the next.
+pub data Scene {
+  gates: Text = "0,10,20,30",
+  breaks: Text,
+  list: Text = "athlete\nAnn\n",
+  bests: Text? = none,
+}
+
+pub fn Scene.events(self) -> Text {
+  "gate,tick,duration\n{@breaks.words().map(event => "{event}\n").join("")}"
+}
+
+// Takes the steps on a machine that has the files events.csv, dump, list and perhaps bests.
+pub fn Scene.play(self, steps: fn()) {
+  scenarios.run(main, autostart: false, () => {
+    write_file("events.csv", @events())
+    write_file("list", @list)
+    if @bests is some(saved) { write_file("bests", saved) }
+    expect run_command("pack events.csv --out dump") == CommandResult {}
+    steps()
+  })
+}
+
+// Returns the command that prints the scene's report, and keeps no bests.
+pub fn Scene.command(self) -> Text { "runs dump --gates {@gates} --start-list list" }
+
+// Prints the report, and updates the bests.
+pub fn Scene.run(self, options: Str = "") -> CommandResult {
+  run_command("{@command()} --bests bests {options}")
+}
+
+pub fn Scene.run_ruled(self, rulings: Str, options: Str = "") -> CommandResult {
+  write_file("rulings", rulings)
+  @run("--rulings rulings {options}")
+}
+
+// Keisha runs 3.05 s at 0:05.
+pub const three_gates = Scene {
+  gates: "0,10,20",
+  breaks: "0,50000,900 1,68500,350 2,80500,300",
+  list: "athlete\nKeisha\n",
+}
 
 const events = "gate,tick,duration\n0,50000,900\n1,68500,350\n2,80500,300\n"
 
@@ -18,38 +70,8 @@ fn with_dump(scene: fn()) {
   })
 }
 
-fn refused(exit_code: u8, message: Str) -> CommandResult {
+pub fn refused(exit_code: u8, message: Str) -> CommandResult {
   CommandResult { exit_code, stderr: "sprintgate: {message}\n" }
-}
-
-test "packed events are printed as they were given" with scenarios {
-  with_dump(() => {
-    expect run_command("events dump") == CommandResult { stdout: events }
-  })
-}
-
-test "pack never overwrites a dump, and refuses impossible events" with scenarios {
-  with_dump(() => {
-    expect run_command("pack events.csv --out dump") == refused(2, "dump: it already exists")
-    write_file("bad.csv", "gate,tick,duration\n0,9,1\n1,8,1\n")
-    expect run_command("pack bad.csv --out new")
-      == refused(1, "bad.csv: events out of order, or overlapping at one gate")
-  })
-}
-
-test "a file that's missing or isn't a dump is refused" with scenarios {
-  with_dump(() => {
-    expect run_command("events lost") == refused(2, "lost: no such file or folder")
-    expect run_command("events events.csv") == refused(1, "events.csv: this isn't a gate dump")
-  })
-}
-
-test "nothing is printed if the old reader disagrees" with scenarios {
-  with_dump(() => {
-    Legacy.read_events.answer_next([])
-    expect run_command("events dump")
-      == refused(3, "dump: the old reader finds 0 beam breaks, and not 3")
-  })
 }
 
 const demo_events: [u8] = embed "../demo/events.csv"
@@ -422,19 +444,6 @@ test "rulings that are wrong or can't be read give no report, and save nothing" 
     expect run_ruled("ruling,breaks\ndrop,\"0@92000\n")
       == refused(1, "rulings: {csv.ErrorKind.unclosed_quote.message()}, on line 2")
     expect read_file("bests") == cys_old_best
-  })
-}
-
-test "the old reader still checks a dropped break" with scenarios {
-  with_dump(() => {
-    write_file("list", "athlete\nKeisha\n")
-    write_file("rulings", "ruling,breaks\ndrop,20@80500\n")
-    Legacy.read_events.answer_next([
-      legacy.Event { gate: 0, tick: 50_000, duration: 900 },
-      legacy.Event { gate: 1, tick: 68_500, duration: 350 },
-    ])
-    expect run_command("{runs_command} --rulings rulings")
-      == refused(3, "dump: the old reader finds 2 beam breaks, and not 3")
   })
 }
 

@@ -1,0 +1,47 @@
+// Packing a dump, reading it back, and the old reader's check.
+import server/scenarios { CommandResult, run_command, write_file }
+import ../legacy { Legacy }
+import ../main { refused, three_gates }
+
+test "packed events are printed as they were given" with scenarios {
+  three_gates.play(() => {
+    events = "gate,tick,duration\n0,50000,900\n1,68500,350\n2,80500,300\n"
+    expect run_command("events dump") == CommandResult { stdout: events }
+  })
+}
+
+test "pack never overwrites a dump, and refuses impossible events" with scenarios {
+  three_gates.play(() => {
+    expect run_command("pack events.csv --out dump") == refused(2, "dump: it already exists")
+    write_file("bad.csv", "gate,tick,duration\n0,9,1\n1,8,1\n")
+    expect run_command("pack bad.csv --out new")
+      == refused(1, "bad.csv: events out of order, or overlapping at one gate")
+  })
+}
+
+test "a file that's missing or isn't a dump is refused" with scenarios {
+  three_gates.play(() => {
+    expect run_command("events lost") == refused(2, "lost: no such file or folder")
+    expect run_command("events events.csv") == refused(1, "events.csv: this isn't a gate dump")
+  })
+}
+
+test "nothing is printed if the old reader disagrees" with scenarios {
+  three_gates.play(() => {
+    Legacy.read_events.answer_next([])
+    expect run_command("events dump")
+      == refused(3, "dump: the old reader finds 0 beam breaks, and not 3")
+  })
+}
+
+test "the old reader checks a break even if it's dropped" with scenarios {
+  three_gates.play(() => {
+    write_file("rulings", "ruling,breaks\ndrop,20@80500\n")
+    Legacy.read_events.answer_next([
+      legacy.Event { gate: 0, tick: 50_000, duration: 900 },
+      legacy.Event { gate: 1, tick: 68_500, duration: 350 },
+    ])
+    expect run_command("{three_gates.command()} --rulings rulings")
+      == refused(3, "dump: the old reader finds 2 beam breaks, and not 3")
+  })
+}
