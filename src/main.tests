@@ -93,28 +93,7 @@ test "the demo's report has its runs, blanks and discards" with scenarios {
 
 const runs_command = "runs dump --gates 0,10,20 --start-list list"
 
-test "the speeds decide what counts as a run" with scenarios {
-  with_dump(() => {
-    write_file("list", "athlete,start\nKeisha,0:05\n")
-    expect run_command(runs_command).stdout.ends_with("3.0500\n\nNothing was discarded.\n")
-    limit = each("--min-speed 9", "--max-speed 5")
-    expect run_command("{runs_command} {limit}").stdout
-      .starts_with("No runs were found.\n\nNo run was found for:\n  Keisha at 0:05\n")
-  })
-}
-
-test "a track or a start list that can't be right is refused" with scenarios {
-  with_dump(() => {
-    write_file("list", "athlete,start\nKeisha,soon\n")
-    expect run_command(runs_command) == refused(1, "list: line 2: a start must be like 12:05")
-    expect run_command("runs dump --gates 0,20 --start-list list")
-      == refused(1, "dump: it has gate 2, but --gates only places 0 to 1")
-    expect run_command("{runs_command} --min-speed 13")
-      == refused(2, "--min-speed must be below --max-speed (see --help)")
-  })
-}
-
-const bests_header = "athlete,from_m,to_m,seconds\n"
+pub const bests_header = "athlete,from_m,to_m,seconds\n"
 
 test "a best is saved and announced, and reading the dump again changes nothing" with scenarios {
   with_dump(() => {
@@ -212,8 +191,11 @@ fn expect_outcome(list: Str, bests_before: Str, printed: CommandResult, bests_af
   })
 }
 
-// Returns that run's report.
-fn reported(athlete: Str, remark: Str = "") -> CommandResult {
+// One run of 4.1 s, at 0:10.
+pub const clean_run = Scene { breaks: "0,100000,900 1,118000,350 2,130000,300 3,141000,280" }
+
+// Returns the report of `clean_run`.
+pub fn reported(athlete: Str, remark: Str = "") -> CommandResult {
   stdout = """
     Run 1 at 0:10: {athlete}
        gate    tick  seconds   m/s
@@ -229,29 +211,8 @@ fn reported(athlete: Str, remark: Str = "") -> CommandResult {
   CommandResult { stdout }
 }
 
-const first_best = "  personal best, the first over this distance\n"
-const anns_new_row = "Ann Lee,0.00,30.00,4.1000\n"
-
-test "start times under another heading are refused, and nothing is saved" with scenarios {
-  saved = "{bests_header}Bo,0,30,4.5\n"
-  problem = "line 2: the column \"Start time\" has a time, but start times belong under `start`"
-  expect_outcome("athlete,Start time\nBo,0:40\n", saved, refused(1, "list: {problem}"), saved)
-}
-
-test "so are times that wouldn't do as a start" with scenarios {
-  list = "athlete,Left at\nAnn,0:00:10\nBo,0:00:40\nCy,0:01:10\n"
-  problem = "line 2: the column \"Left at\" has a time, but start times belong under `start`"
-  expect_outcome(list, bests_header, refused(1, "list: {problem}"), bests_header)
-}
-
-test "other times may be kept beside a start column, even an empty one" with scenarios {
-  expect_outcome(
-    "athlete,start,800 m\nAnn Lee,,2:25\n",
-    bests_header,
-    reported("Ann Lee", first_best),
-    "{bests_header}{anns_new_row}",
-  )
-}
+pub const first_best = "  personal best, the first over this distance\n"
+pub const anns_new_row = "Ann Lee,0.00,30.00,4.1000\n"
 
 test "a doubled space doesn't make a second athlete" with scenarios {
   expect_outcome(
@@ -269,21 +230,6 @@ test "bests that were split by a doubled space are read as one" with scenarios {
     reported("Ann Lee", "  personal best, down from 4.2000\n"),
     "{bests_header}{anns_new_row}",
   )
-}
-
-test "a spreadsheet's empty rows take no turn" with scenarios {
-  expect_outcome(
-    "athlete,start\n , \nAnn Lee,\n,\n",
-    bests_header,
-    reported("Ann Lee", first_best),
-    "{bests_header}{anns_new_row}",
-  )
-}
-
-test "a row with no name is refused by its own line, after an empty one" with scenarios {
-  saved = "{bests_header}Ann Lee,0,30,4.5\n"
-  refusal = refused(1, "list: line 4: the athlete has no name")
-  expect_outcome("athlete,start\nAnn Lee,0:10\n,\n,0:50\n", saved, refusal, saved)
 }
 
 test "a run leaves alone the bests that share just one of its ends" with scenarios {
@@ -321,6 +267,18 @@ test "whatever fails, the bests are the old ones or the new ones" with scenarios
   })
 }
 
+pub fn Scene.of(drawn: Drawn) -> Scene {
+  starters = drawn.starters.map(starter => {
+    "{starter.athlete},{starter.start.map(start => report.minutes_and_seconds(start)) else ""}\n"
+  })
+
+  Scene {
+    gates: drawn.metres.join(","),
+    breaks: drawn.given.map(event => "{event.gate},{event.tick},{event.duration}").join(" "),
+    list: "athlete,start\n{starters.join("")}",
+  }
+}
+
 // Packs a drawn session with the C writer, and returns what the runs command prints for it.
 fn report_of(drawn: Drawn) -> Text {
   ran = run_drawn(drawn, "")
@@ -341,7 +299,8 @@ fn run_drawn(drawn: Drawn, options: Str) -> CommandResult {
   run_command("runs dump --gates {gates} --start-list list --bests bests {options}")
 }
 
-fn check_saved_bests(printed: report.Printed) {
+// Holds the file of bests against a report, if there was no such file before it.
+pub fn check_saved_bests(printed: report.Printed) {
   var quickest = Map<Text, Int>()
   for shown in printed.runs {
     is_doubtful = shown.remarks.any(remark => remark.starts_with("doubtful"))
@@ -360,23 +319,6 @@ test "the saved bests are the quickest totals printed without a doubt" (seed: In
   drawn = draw(seed)
   scenarios.run(main, autostart: false, () => {
     check_saved_bests(report.check_report(report_of(drawn), drawn))
-  })
-}
-
-test "extra spaces and empty rows change no time, doubt or best" (seed: Int) with scenarios {
-  drawn = draw(seed)
-  scenarios.run(main, autostart: false, () => {
-    tidy = report_of(drawn)
-    var list = ",\n"
-    for index, row in (read_file("list") else panic("the list was written")).lines() {
-      list.add("{row.replace(" ", " {"\u{a0}".repeat(index)}")}\n{" ,".repeat(index)}\n")
-    }
-
-    write_file("list", list)
-    ran = run_command("runs dump --gates {drawn.metres.join(",")} --start-list list --bests other")
-    expect ran.stdout.replace("\u{a0}", "") == tidy
-    expect read_file("other").map(text => text.replace("\u{a0}", "").replace("\"", ""))
-      == read_file("bests")
   })
 }
 
@@ -957,7 +899,7 @@ test "confirming the other's whole run too gives each their own name" with scena
 }
 
 // Bo runs 4.1 s at 0:12. Cy falls after 10 m, gets up and finishes.
-const fall_rows = "0,120000,900 1,138000,350 2,150000,300 3,161000,280 "
+pub const fall_rows = "0,120000,900 1,138000,350 2,150000,300 3,161000,280 "
   + "0,700000,900 1,718000,350 2,780000,600 3,805000,600"
 
 const bo_and_cy = "athlete,start\nBo,0:12\nCy,\n"
@@ -972,30 +914,6 @@ test "a break that follows a comma is refused, even under a heading" with scenar
       1,
       "rulings: line 3: a break belongs under `breaks`, with spaces and not commas between breaks",
     )
-  })
-}
-
-test "a second file of rulings is refused, even if it's the same one" with scenarios {
-  with_session(fall_rows, bo_and_cy, bos_old_best, () => {
-    write_file("other", "ruling,breaks\nvoid,0@700000\n")
-    again = each("--rulings other", "--rulings=other", "--rulings rulings")
-    printed = run_ruled("ruling,breaks\nvoid,0@120000\n", again)
-    expect read_file("bests") == bos_old_best
-    expect printed == refused(2, "--rulings was given twice (see --help)")
-  })
-}
-
-test "so is a second value for any other option" with scenarios {
-  (option, value) = each(
-    ("--gates", "0,20,40,60"),
-    ("--start-list", "list"),
-    ("--bests", "other"),
-    ("--min-speed", "4"),
-  )
-  with_session(fall_rows, bo_and_cy, bos_old_best, () => {
-    expect run_command("{day_command} --min-speed 3 {option} {value}")
-      == refused(2, "{option} was given twice (see --help)")
-    expect read_file("bests") == bos_old_best
   })
 }
 
@@ -1103,4 +1021,12 @@ test "dropping the hand's breaks settles it" with scenarios {
     expect not run_ruled("ruling,breaks\ndrop,10@119750 20@134750\n").stdout.contains("doubtful")
     expect read_file("bests") == "{cys_old_best}Ann,0.00,30.00,5.0000\nBo,0.00,30.00,4.1000\n"
   })
+}
+
+// Bo runs 4.1 s at 0:12. Cy falls after 10 m, gets up and finishes.
+pub const fall = Scene {
+  breaks: "0,120000,900 1,138000,350 2,150000,300 3,161000,280 "
+    + "0,700000,900 1,718000,350 2,780000,600 3,805000,600",
+  list: "athlete,start\nBo,0:12\nCy,\n",
+  bests: "{bests_header}Bo,0.00,30.00,4.5000\n",
 }

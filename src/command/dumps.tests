@@ -1,7 +1,7 @@
 // Packing a dump, reading it back, and the old reader's check.
 import server/scenarios { CommandResult, run_command, write_file }
 import ../legacy { Legacy }
-import ../main { refused, three_gates }
+import ../main { Scene, refused, three_gates }
 
 test "packed events are printed as they were given" with scenarios {
   three_gates.play(() => {
@@ -43,5 +43,13 @@ test "the old reader checks a break even if it's dropped" with scenarios {
     ])
     expect run_command("{three_gates.command()} --rulings rulings")
       == refused(3, "dump: the old reader finds 2 beam breaks, and not 3")
+  })
+}
+
+test "a dump is refused if it has a gate that --gates doesn't place" with scenarios {
+  scene = Scene { ..three_gates, gates: "0,20", list: "athlete,start\nKeisha,soon\n" }
+  scene.play(() => {
+    expect run_command(scene.command())
+      == refused(1, "dump: it has gate 2, but --gates only places 0 to 1")
   })
 }
