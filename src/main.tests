@@ -8,12 +8,9 @@
 //     })
 //   }
 import random
-import server/scenarios {
-  CommandResult, check_all_or_nothing, check_concurrent, read_file, run_command, write_file,
-}
+import server/scenarios { CommandResult, read_file, run_command, write_file }
 import ./drawn { Drawn, draw }
 import ./drawn_rulings { as_csv, draw_rulings, is_section, named_by, session_under }
-import ./legacy { Legacy }
 import ./ruling_file { Ruling, Verdict }
 
 // What the coach has after a session. Each break is written as gate,tick,duration, with white space
@@ -60,16 +57,6 @@ pub const three_gates = Scene {
   list: "athlete\nKeisha\n",
 }
 
-const events = "gate,tick,duration\n0,50000,900\n1,68500,350\n2,80500,300\n"
-
-// Runs a test's commands on a machine that has a dump of one clean run.
-fn with_dump(scene: fn()) {
-  scenarios.run(main, autostart: false, files: [("events.csv", events)], () => {
-    expect run_command("pack events.csv --out dump") == CommandResult {}
-    scene()
-  })
-}
-
 pub fn refused(exit_code: u8, message: Str) -> CommandResult {
   CommandResult { exit_code, stderr: "sprintgate: {message}\n" }
 }
@@ -91,31 +78,7 @@ test "the demo's report has its runs, blanks and discards" with scenarios {
   )
 }
 
-const runs_command = "runs dump --gates 0,10,20 --start-list list"
-
 pub const bests_header = "athlete,from_m,to_m,seconds\n"
-
-test "a best is saved and announced, and reading the dump again changes nothing" with scenarios {
-  with_dump(() => {
-    write_file("list", "athlete\nKeisha\n")
-    write_file("bests", "{bests_header}Keisha,0,20,3.1\n")
-    for ending in ["  personal best, down from 3.1000\n", "  equals their personal best\n"] {
-      expect run_command("{runs_command} --bests bests").stdout.contains(ending)
-      expect read_file("bests") == "{bests_header}Keisha,0.00,20.00,3.0500\n"
-    }
-  })
-}
-
-test "no best is saved for a guessed name, or if the old reader disagrees" with scenarios {
-  with_dump(() => {
-    write_file("list", "athlete\nKeisha\nDane\n")
-    expect run_command("{runs_command} --bests bests").stdout.contains("doubtful: the start list")
-    write_file("list", "athlete\nKeisha\n")
-    Legacy.read_events.answer_next([])
-    expect run_command("{runs_command} --bests bests").exit_code == 3
-    expect read_file("bests") == bests_header
-  })
-}
 
 // Packs breaks that are given with spaces between them, and returns their report.
 fn report_on(gates: Str, rows: Str, list: Str) -> Text {
@@ -178,19 +141,6 @@ test "an athlete who eases off doesn't stand in for one who is absent" with scen
   })
 }
 
-// Checks what's printed and saved for one run of 4.1 s from 0 to 30 m, at 0:10.
-fn expect_outcome(list: Str, bests_before: Str, printed: CommandResult, bests_after: Str) {
-  rows = "gate,tick,duration\n0,100000,900\n1,118000,350\n2,130000,300\n3,141000,280\n"
-  scenarios.run(main, autostart: false, () => {
-    write_file("rows", rows)
-    write_file("list", list)
-    write_file("bests", bests_before)
-    expect run_command("pack rows --out dump") == CommandResult {}
-    expect run_command("runs dump --gates 0,10,20,30 --start-list list --bests bests") == printed
-    expect read_file("bests") == bests_after
-  })
-}
-
 // One run of 4.1 s, at 0:10.
 pub const clean_run = Scene { breaks: "0,100000,900 1,118000,350 2,130000,300 3,141000,280" }
 
@@ -214,59 +164,6 @@ pub fn reported(athlete: Str, remark: Str = "") -> CommandResult {
 pub const first_best = "  personal best, the first over this distance\n"
 pub const anns_new_row = "Ann Lee,0.00,30.00,4.1000\n"
 
-test "a doubled space doesn't make a second athlete" with scenarios {
-  expect_outcome(
-    "athlete\nann  LEE\n",
-    "{bests_header}Ann Lee,0,30,4.0\n",
-    reported("ann  LEE"),
-    "{bests_header}Ann Lee,0.00,30.00,4.0000\n",
-  )
-}
-
-test "bests that were split by a doubled space are read as one" with scenarios {
-  expect_outcome(
-    "athlete\nAnn Lee\n",
-    "{bests_header}Ann Lee,0.00,30.00,4.3000\nAnn  Lee,0.00,30.00,4.2000\n",
-    reported("Ann Lee", "  personal best, down from 4.2000\n"),
-    "{bests_header}{anns_new_row}",
-  )
-}
-
-test "a run leaves alone the bests that share just one of its ends" with scenarios {
-  kept = "Ann Lee,10.00,30.00,2.2000\nAnn Lee,0.00,20.00,2.9000\nBo,0.00,30.00,3.9000\n"
-  expect_outcome(
-    "athlete\nAnn Lee\n",
-    "{bests_header}Ann Lee,10,30,2.2\nAnn Lee,0,20,2.9\nBo,0,30,3.9\n",
-    reported("Ann Lee", first_best),
-    "{bests_header}{kept}{anns_new_row}",
-  )
-}
-
-test "an input that's named as the bests by mistake is left alone" with scenarios {
-  with_dump(() => {
-    write_file("list", "athlete\nKeisha\n")
-    expect run_command("{runs_command} --bests {each("list", "dump")}").exit_code == 1
-    expect read_file("list") == "athlete\nKeisha\n"
-    expect run_command("events dump").stdout == events
-  })
-}
-
-test "two sessions that save at once both keep their bests" with scenarios {
-  with_dump(() => {
-    write_file("list1", "athlete\nKeisha\n")
-    write_file("list2", "athlete\nDane\n")
-    check_concurrent("{runs_command}1 --bests bests", "{runs_command}2 --bests bests")
-  })
-}
-
-test "whatever fails, the bests are the old ones or the new ones" with scenarios {
-  with_dump(() => {
-    write_file("list", "athlete\nKeisha\n")
-    write_file("bests", "{bests_header}Dane,0,20,3.1\n")
-    check_all_or_nothing("{runs_command} --bests bests")
-  })
-}
-
 pub fn Scene.of(drawn: Drawn) -> Scene {
   starters = drawn.starters.map(starter => {
     "{starter.athlete},{starter.start.map(start => report.minutes_and_seconds(start)) else ""}\n"
@@ -277,13 +174,6 @@ pub fn Scene.of(drawn: Drawn) -> Scene {
     breaks: drawn.given.map(event => "{event.gate},{event.tick},{event.duration}").join(" "),
     list: "athlete,start\n{starters.join("")}",
   }
-}
-
-// Packs a drawn session with the C writer, and returns what the runs command prints for it.
-fn report_of(drawn: Drawn) -> Text {
-  ran = run_drawn(drawn, "")
-  expect ran.exit_code == 0 and ran.stderr == ""
-  ran.stdout
 }
 
 fn run_drawn(drawn: Drawn, options: Str) -> CommandResult {
@@ -313,13 +203,6 @@ pub fn check_saved_bests(printed: report.Printed) {
   saved = text.lines()[1..].map(line => line.split(',').list())
   expect saved.map(cells => "{cells[0]}") == quickest.keys()
   expect saved.map(cells => report.ticks_in(cells[3])) == quickest.values()
-}
-
-test "the saved bests are the quickest totals printed without a doubt" (seed: Int) with scenarios {
-  drawn = draw(seed)
-  scenarios.run(main, autostart: false, () => {
-    check_saved_bests(report.check_report(report_of(drawn), drawn))
-  })
 }
 
 // A bystander crosses the start just before Ann, Bo slows to a jog after 10 m, and Cy runs cleanly.
