@@ -80,67 +80,6 @@ test "the demo's report has its runs, blanks and discards" with scenarios {
 
 pub const bests_header = "athlete,from_m,to_m,seconds\n"
 
-// Packs breaks that are given with spaces between them, and returns their report.
-fn report_on(gates: Str, rows: Str, list: Str) -> Text {
-  write_file("list", list)
-  write_file("rows", "gate,tick,duration\n{rows.replace(" ", "\n")}\n")
-  expect run_command("pack rows --out dump") == CommandResult {}
-  run_command("runs dump --gates {gates} --start-list list --bests bests").stdout
-}
-
-// Checks that Ann's one run is shown with this total, but is contested and sets no best.
-fn expect_contested(gates: Str, rows: Str, total: Str) {
-  expect report_on(gates, rows, "athlete\nAnn\n")
-    .contains(" {total}\n  doubtful: its breaks could be matched another way\n\n")
-  expect read_file("bests") == bests_header
-}
-
-test "no best is saved if the finish makes another run with a discarded break" with scenarios {
-  scenarios.run(main, autostart: false, () => {
-    expect_contested("0,30,60", "0,1033605,2385 1,1146338,311 2,1183123,304", "14.9518")
-  })
-}
-
-test "no best is saved if a flying start was taken for a bystander's hand" with scenarios {
-  scenarios.run(main, autostart: false, () => {
-    expect_contested(each("30,40", "0,10"), "0,2526666,3822 0,2536617,385 1,2548984,337", "2.2318")
-  })
-}
-
-test "each flying sprint's best goes to the athlete who ran it" with scenarios {
-  scenarios.run(main, autostart: false, () => {
-    // Each leaves the start line on time, and takes about 8 s to reach the first gate.
-    rows = "0,175000,270 1,185500,270 0,285000,330 1,298000,330 0,380000,300 1,391500,300"
-    _ = report_on("60,70", rows, "athlete,start\nAnn,0:10\nBea,0:20\nCam,0:30\n")
-    expect read_file("bests")
-      == "{bests_header}Ann,60.00,70.00,1.0500\nBea,60.00,70.00,1.3000\nCam,60.00,70.00,1.1500\n"
-  })
-}
-
-test "no best is timed from or to the hand of a walker who hid the sprinter" with scenarios {
-  // Ann runs 4.2 s from tick 193500, and passes one gate while a walker is in its beam.
-  rows = each(
-    "2,10000,2500 1,101000,2500 0,192000,2500 0,196000,720 1,212000,350 2,224000,300 3,235500,280",
-    "0,193500,900 1,212000,350 2,224000,300 3,234500,2500 3,238200,720 2,325500,2500",
-  )
-  scenarios.run(main, autostart: false, () => {
-    printed = report_on("0,10,20,30", rows, "athlete\nAnn\n")
-    expect read_file("bests") == bests_header
-    expect printed.contains("  doubtful: ") and printed.contains("0.0720  hand\n")
-  })
-}
-
-test "an athlete who eases off doesn't stand in for one who is absent" with scenarios {
-  scenarios.run(main, autostart: false, () => {
-    // Ann jogs the last 40 m, Bea runs, and Cam has gone home.
-    ann = "0,100000,900 1,142000,280 2,175000,280 3,220000,650 4,275000,700"
-    bea = "0,400000,900 1,442000,280 2,475000,280 3,497500,280 4,520500,290"
-    printed = report_on("0,30,60,80,100", "{ann} {bea}", "athlete\nAnn\nBea\nCam\n")
-    expect read_file("bests") == bests_header
-    expect printed.contains(" 12.0500\n  doubtful: the start list doesn't match the runs here\n")
-  })
-}
-
 // One run of 4.1 s, at 0:10.
 pub const clean_run = Scene { breaks: "0,100000,900 1,118000,350 2,130000,300 3,141000,280" }
 
@@ -227,7 +166,7 @@ const day_events = """
   """
 
 const timed_list = "athlete,start\nAnn,0:10\nBo,0:40\nCy,1:10\n"
-const cys_old_best = "{bests_header}Cy,0.00,30.00,4.5000\n"
+pub const cys_old_best = "{bests_header}Cy,0.00,30.00,4.5000\n"
 const day_command = "runs dump --gates 0,10,20,30 --start-list list --bests bests"
 
 fn with_day(scene: fn()) {
@@ -725,62 +664,6 @@ fn with_session(rows: Str, list: Str, saved: Str, scene: fn()) {
   })
 }
 
-// Ann runs 12.1 s. Bo leaves 8 s after her, and eases to a jog.
-const jog_rows = "0,100000,900 1,177000,300 0,180000,900 2,199000,300 3,221000,300 "
-  + "1,260000,300 2,316000,700 3,374000,750"
-
-const jog_command =
-  "runs dump --gates 0,60,80,100 --start-list list --rulings rulings --bests bests"
-
-const confirming_ann = "ruling,breaks\nconfirm,0@100000 60@177000 80@199000 100@221000\n"
-const bos_long_best = "{bests_header}Bo,0.00,100.00,12.9000\n"
-
-test "a confirmed run that's listed after one that it led sets no best" with scenarios {
-  stdout = """
-    Run 1 at 0:26: Ann
-       gate    tick  seconds   m/s
-        0 m
-       60 m  260000
-       80 m  316000   5.6000  3.57
-      100 m  374000   5.8000  3.45
-      total          11.4000        only 60 m to 100 m
-      doubtful: the start gate missed it
-      doubtful: its breaks could be matched another way
-      doubtful: the start list doesn't match the runs here
-
-    Run 2 at 0:10: Bo
-       gate    tick  seconds   m/s
-        0 m  100000
-       60 m  177000   7.7000  7.79
-       80 m  199000   2.2000  9.09
-      100 m  221000   2.2000  9.09
-      total          12.1000
-      confirmed by the coach
-      doubtful: the start list doesn't match the runs here
-
-    Discarded:
-        at  gate    tick  lasted  reason
-      0:18   0 m  180000  0.0900  fits no run
-
-    """
-  with_session(jog_rows, "athlete\nAnn\nBo\n", bos_long_best, () => {
-    write_file("rulings", confirming_ann)
-    printed = run_command(jog_command)
-    expect read_file("bests") == bos_long_best
-    expect printed == CommandResult { stdout }
-  })
-}
-
-test "confirming the other's whole run too gives each their own name" with scenarios {
-  with_session(jog_rows, "athlete\nAnn\nBo\n", bos_long_best, () => {
-    write_file("rulings", "{confirming_ann}confirm,0@180000 60@260000 80@316000 100@374000\n")
-    printed = run_command(jog_command).stdout
-    expect printed.starts_with("Run 1 at 0:10: Ann\n") and printed.contains("Run 2 at 0:18: Bo\n")
-    expect not printed.contains("doubtful")
-    expect read_file("bests") == "{bos_long_best}Ann,0.00,100.00,12.1000\n"
-  })
-}
-
 // Bo runs 4.1 s at 0:12. Cy falls after 10 m, gets up and finishes.
 pub const fall_rows = "0,120000,900 1,138000,350 2,150000,300 3,161000,280 "
   + "0,700000,900 1,718000,350 2,780000,600 3,805000,600"
@@ -797,112 +680,6 @@ test "a break that follows a comma is refused, even under a heading" with scenar
       1,
       "rulings: line 3: a break belongs under `breaks`, with spaces and not commas between breaks",
     )
-  })
-}
-
-test "one athlete's fall doesn't give an absent athlete a best" with scenarios {
-  stdout = """
-    Run 1 at 0:12: Ann
-       gate    tick  seconds   m/s
-        0 m  120000
-       10 m  138000   1.8000  5.56
-       20 m  150000   1.2000  8.33
-       30 m  161000   1.1000  9.09
-      total           4.1000
-      doubtful: the start list doesn't match the runs here
-
-    Run 2 at 1:10: Bo
-       gate    tick  seconds   m/s
-        0 m  700000
-       10 m  718000   1.8000  5.56
-       20 m
-       30 m
-      total           1.8000        only 0 m to 10 m
-      doubtful: the finish gate missed it
-      doubtful: more than one gate missed it
-      doubtful: the start list doesn't match the runs here
-
-    Run 3 at 1:18: Cy
-       gate    tick  seconds   m/s
-        0 m
-       10 m
-       20 m  780000
-       30 m  805000   2.5000  4.00
-      total           2.5000        only 20 m to 30 m
-      doubtful: the start gate missed it
-      doubtful: more than one gate missed it
-      doubtful: the start list doesn't match the runs here
-
-    Nothing was discarded.
-
-    """
-  saved = "{bests_header}Ann,0.00,30.00,4.5000\n"
-  with_session(fall_rows, "athlete,start\nAnn,0:10\nBo,\nCy,\n", saved, () => {
-    printed = run_command(day_command)
-    expect read_file("bests") == saved
-    expect printed == CommandResult { stdout }
-  })
-}
-
-test "nor does it cost the athlete before them a best, if nobody is absent" with scenarios {
-  with_session(fall_rows, bo_and_cy, bos_old_best, () => {
-    expect run_command(day_command).stdout.contains(" 4.1000\n  personal best, down from 4.5000\n")
-    expect read_file("bests") == "{bests_header}Bo,0.00,30.00,4.1000\n"
-  })
-}
-
-// Ann's hand leads her through the gates at 10 and 20 m. Bo runs 4.1 s, and Cy is absent.
-const hand_rows = "0,100000,900 1,119750,130 1,120000,240 2,134750,125 2,135000,230 3,150000,230 "
-  + "0,400000,900 1,418000,350 2,430000,300 3,441000,280"
-
-test "a swinging hand doesn't give a best to an athlete who never ran" with scenarios {
-  stdout = """
-    Run 1 at 0:10: Ann
-       gate    tick  seconds   m/s
-        0 m  100000
-       10 m  119750   1.9750  5.06
-       20 m  134750   1.5000  6.67
-       30 m  150000   1.5250  6.56
-      total           5.0000
-      doubtful: its breaks could be matched another way
-      doubtful: the start list doesn't match the runs here
-
-    Run 2 at 0:12: Bo
-       gate    tick  seconds   m/s
-        0 m
-       10 m  120000
-       20 m  135000   1.5000  6.67
-       30 m
-      total           1.5000        only 10 m to 20 m
-      doubtful: the start gate missed it
-      doubtful: the finish gate missed it
-      doubtful: more than one gate missed it
-      doubtful: its breaks could be matched another way
-      doubtful: the start list doesn't match the runs here
-
-    Run 3 at 0:40: Cy
-       gate    tick  seconds   m/s
-        0 m  400000
-       10 m  418000   1.8000  5.56
-       20 m  430000   1.2000  8.33
-       30 m  441000   1.1000  9.09
-      total           4.1000
-      doubtful: the start list doesn't match the runs here
-
-    Nothing was discarded.
-
-    """
-  with_session(hand_rows, "athlete\nAnn\nBo\nCy\n", cys_old_best, () => {
-    printed = run_command(day_command)
-    expect read_file("bests") == cys_old_best
-    expect printed == CommandResult { stdout }
-  })
-}
-
-test "dropping the hand's breaks settles it" with scenarios {
-  with_session(hand_rows, "athlete\nAnn\nBo\n", cys_old_best, () => {
-    expect not run_ruled("ruling,breaks\ndrop,10@119750 20@134750\n").stdout.contains("doubtful")
-    expect read_file("bests") == "{cys_old_best}Ann,0.00,30.00,5.0000\nBo,0.00,30.00,4.1000\n"
   })
 }
 
