@@ -83,6 +83,17 @@ pub const fall = Scene {
   bests: "{bests_header}Bo,0.00,30.00,4.5000\n",
 }
 
+// The clock rolls over during Ann's run, and she walks back. Someone stands in Bo's first beam, Cy
+// is absent, Di's start is odd, and Ed jogs.
+pub const late = Scene {
+  breaks: "0,16749200,220 0,16750000,900 1,16768000,350 2,16780000,300 3,16791000,280 "
+    + "3,16900000,2000 2,16980000,2000 1,17060000,2000 0,17140000,2000 "
+    + "0,17400000,4095 1,17418500,350 2,17430500,300 3,17442000,280 "
+    + "0,18000000,2000 1,18011500,350 2,18023500,300 3,18035000,280 "
+    + "0,18300000,850 1,18330000,850 2,18360000,850 3,18390000,850",
+  list: "athlete,start\nAnn,27:55\nBo,29:00\nCy,29:30\nDi,30:00\nEd,30:30\n",
+}
+
 // One run of 4.1 s, at 0:10.
 pub const clean_run = Scene { breaks: "0,100000,900 1,118000,350 2,130000,300 3,141000,280" }
 

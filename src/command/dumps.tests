@@ -1,7 +1,7 @@
 // Packing a dump, reading it back, and the old reader's check.
 import server/scenarios { CommandResult, run_command, write_file }
 import ../legacy { Legacy }
-import ../main { Scene, refused, three_gates }
+import ../main { Scene, late, refused, three_gates }
 
 test "packed events are printed as they were given" with scenarios {
   three_gates.play(() => {
@@ -51,5 +51,27 @@ test "a dump is refused if it has a gate that --gates doesn't place" with scenar
   scene.play(() => {
     expect run_command(scene.command())
       == refused(1, "dump: it has gate 2, but --gates only places 0 to 1")
+  })
+}
+
+test "events are printed as they were given, across a rollover of the clock" with scenarios {
+  late.play(() => {
+    expect run_command("events dump") == CommandResult { stdout: late.events() }
+  })
+}
+
+test "a session is refused if --gates leaves out its last gate" with scenarios {
+  scene = Scene { ..late, gates: "0,10,20" }
+  scene.play(() => {
+    expect run_command(scene.command())
+      == refused(1, "dump: it has gate 3, but --gates only places 0 to 2")
+  })
+}
+
+test "a file that only begins like a dump is refused for its size" with scenarios {
+  three_gates.play(() => {
+    write_file("notes", "SGM1 is how a dump begins\n")
+    expect run_command("events notes")
+      == refused(1, "notes: the dump has 26 bytes, but its header says 134568")
   })
 }

@@ -5,7 +5,9 @@ import server/scenarios { CommandResult, read_file, write_file }
 import ../breaks { Break }
 import ../drawn { Drawn, draw }
 import ../drawn_rulings { as_csv, draw_rulings, is_section, named_by, session_under }
-import ../main { Scene, bests_header, check_saved_bests, cys_old_best, fall, first_best, refused }
+import ../main {
+  Scene, bests_header, check_saved_bests, cys_old_best, fall, first_best, late, refused,
+}
 import ../report
 import ../ruling_file { Ruling, Verdict }
 
@@ -327,5 +329,68 @@ test "every ruling is obeyed, or the file is refused at a wrong line" (seed: Int
       expect (shown.remarks.last() == "doubtful: voided by the coach")
         == as_shown(named_by(:void, rows)).any(place => shown.passed.has(place))
     }
+  })
+}
+
+test "rulings may repeat a spare heading, and have a no-break space in one" with scenarios {
+  rulings = "Ruling,breaks\u{a0},why,why\nconfirm,30@18300000 40@18330000 50@18360000 60@18390000\n"
+  stdout = """
+    Run 1 at 27:55: Ann
+       gate      tick  seconds   m/s
+       30 m  16750000
+       40 m  16768000   1.8000  5.56
+       50 m  16780000   1.2000  8.33
+       60 m  16791000   1.1000  9.09
+      total             4.1000
+      doubtful: its breaks could be matched another way
+
+    Run 2 at 29:00: Bo
+       gate      tick  seconds   m/s
+       30 m  17400000
+       40 m  17418500   1.8500  5.41
+       50 m  17430500   1.2000  8.33
+       60 m  17442000   1.1500  8.70
+      total             4.2000
+      doubtful: someone stood in its first beam
+
+    Run 3 at 30:00: Di
+       gate      tick  seconds   m/s
+       30 m  18000000
+       40 m  18011500   1.1500  8.70
+       50 m  18023500   1.2000  8.33
+       60 m  18035000   1.1500  8.70
+      total             3.5000
+      doubtful: its start doesn't fit the rest
+
+    Run 4 at 30:30: Ed
+       gate      tick  seconds   m/s
+       30 m  18300000
+       40 m  18330000   3.0000  3.33
+       50 m  18360000   3.0000  3.33
+       60 m  18390000   3.0000  3.33
+      total             9.0000
+      confirmed by the coach
+      personal best, the first over this distance
+
+    Discarded:
+         at  gate      tick  lasted  reason
+      27:54  30 m  16749200  0.0220  hand
+      28:10  60 m  16900000  0.2000  walking back
+      28:18  50 m  16980000  0.2000  walking back
+      28:26  40 m  17060000  0.2000  walking back
+      28:34  30 m  17140000  0.2000  walking back
+
+    """
+  saved = "{bests_header}Ann,0.00,30.00,4.0000\n"
+  scene = Scene {
+    ..late,
+    gates: "30,40,50,60",
+    list: "athlete,start\nAnn,27:47\nBo,28:52\nDi,29:52\nEd,30:22\n",
+    bests: saved,
+  }
+
+  scene.play(() => {
+    expect scene.run_ruled(rulings) == CommandResult { stdout }
+    expect read_file("bests") == "{saved}Ed,30.00,60.00,9.0000\n"
   })
 }

@@ -2,7 +2,7 @@
 import server/scenarios { read_file, run_command, write_file }
 import ../drawn { draw }
 import ../main {
-  Scene, anns_new_row, bests_header, clean_run, first_best, refused, reported, three_gates,
+  Scene, anns_new_row, bests_header, clean_run, first_best, late, refused, reported, three_gates,
 }
 
 test "a start list with a start that isn't a time is refused" with scenarios {
@@ -84,5 +84,16 @@ test "extra spaces and empty rows change no time, doubt or best" (seed: Int) wit
     expect ran.stdout.replace("\u{a0}", "") == tidy.stdout
     expect read_file("other").map(text => text.replace("\u{a0}", "").replace("\"", ""))
       == read_file("bests")
+  })
+}
+
+test "a start list is refused for a repeated heading, or a no-break space in one" with scenarios {
+  (list, problem) = each(
+    ("athlete,why,why\nAnn,,\n", "two columns have the same name, on line 1"),
+    ("athlete\u{a0}\nAnn\n", "line 1: no column is headed athlete"),
+  )
+  scene = Scene { ..late, list }
+  scene.play(() => {
+    expect run_command(scene.command()) == refused(1, "list: {problem}")
   })
 }
