@@ -133,7 +133,7 @@ test "the printed report adds up, leaves blanks, and shows each break and row on
   _ = check_session(seed)
 }
 
-test "so do a thousand reports, which have every kind of line between them" {
+test "a thousand reports with every kind of line add up, and show each break and row once" {
   reports = List.filled_by(1000, seed => check_session(seed))
   all_runs = reports.flat_map(printed => printed.runs)
   expect reports.count(printed => printed.runs.is_empty()) >= 50

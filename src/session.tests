@@ -84,7 +84,7 @@ test "confirming a run settles a rival, an odd start and a slow finish" {
   expect doubts_of(run + others, [confirm(run)]) == []
 }
 
-test "it leaves every other doubt" {
+test "confirming a run doesn't settle missed gates, a blocked beam or a guessed name" {
   (run, doubt) = each(
     (without_gate(sprint(0), 0), Doubt.missed_start),
     (without_gate(sprint(0), 3), Doubt.missed_finish),
@@ -235,7 +235,7 @@ fn check_rulings(seed: Int) -> Session {
 
 test "each ruling does just what it says, in any order" (seed: Int) { _ = check_rulings(seed) }
 
-test "so do those of a thousand sessions, which have every mix of rulings between them" {
+test "each ruling does just what it says, in a thousand sessions with every mix of rulings" {
   sessions = List.filled_by(1000, seed => check_rulings(seed))
   expect sessions.count(found => found.discards.any(discard => discard.reason is :dropped)) >= 50
   attempts = sessions.flat_map(found => found.attempts)
@@ -269,6 +269,6 @@ test "on a crowded track, the sure names are those of a plain model" (seed: Int)
   _ = check_names(seed)
 }
 
-test "so are those of 5,000 sessions, some of which have runs out of order" {
+test "the sure names are a plain model's in 5,000 sessions, some with runs out of order" {
   expect List.filled_by(5000, seed => check_names(seed)).count(is_mixed => is_mixed) >= 50
 }

@@ -111,7 +111,7 @@ test "on a crowded track, no trusted run is wrong" {
   expect percent_trusted(positions, each(1.5, 4.0)) < 100
 }
 
-test "sessions that once gave a wrong time with no doubt" {
+test "no trusted time is wrong in the sessions that once gave one" {
   (positions, interval, seed) = each(
     ("0,40", 4.0, 41),                 // A walker's break ended a run.
     ("0,40", 4.0, 581),                // So did a jogger's.
@@ -235,7 +235,7 @@ test "a trusted name is right if some athletes ease off and others are absent" (
   check_names_with_easing(seed)
 }
 
-test "it's right too if one part of a run lies between the gates of the other" {
+test "a trusted name is right if one part of a run lies between the gates of the other" {
   check_names_with_easing(-2067848601)
 }
 

@@ -11,7 +11,7 @@ test "a mistake in the list is refused with its line" {
   expect parse("athlete,start\nA,1:00\n{row}\n") fails Invalid { line: 3, .. }
 }
 
-test "a start still has just minutes and seconds" {
+test "a start with hours or tenths is refused" {
   expect refusal_of("athlete,start\nA,{each("0:00:40", "0:40.5")}\n")
     == "line 2: a start must be like 12:05"
 }
