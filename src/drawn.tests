@@ -1,11 +1,14 @@
 // Draws untidy sessions of any shape, for the rules that have to hold whatever the gates saw.
 import random { Rng }
 import ./breaks { Break, max_duration, max_gates }
-import ./samples { in_time_order }
+import ./samples { in_time_order, track_of }
 import ./start_list { Starter }
+import ./track { Track }
 
 // `metres` has each gate's distance, as the coach would type it.
 pub data Drawn { metres: List<Text>, given: List<Break>, starters: List<Starter> }
+
+pub fn Drawn.track(self) -> Track { track_of(@metres.join(",")) }
 
 // Some of these look like the report's own lines.
 const names: List<Text> = ["Ann", "Dane Brown", "Zoë", "Run 1 at 0:00: Ann", "total", "Discarded:"]

@@ -4,14 +4,11 @@ import ./breaks { Break }
 import ./drawn { Drawn }
 import ./ruling_file { Ruling, Verdict }
 import ./rulings { Rulings }
-import ./samples { track_of }
 import ./session { Session }
-import ./track { Track, sprint_speeds }
-
-pub fn drawn_track(drawn: Drawn) -> Track { track_of(drawn.metres.join(",")) }
+import ./track { sprint_speeds }
 
 pub fn session_under(rows: [Ruling], drawn: Drawn) -> Session {
-  track = drawn_track(drawn)
+  track = drawn.track()
   ruled = Rulings(rows, track, sprint_speeds) catch _ { panic("these rulings don't clash") }
   Session(drawn.given, drawn.starters, track, sprint_speeds, ruled)
 }
@@ -32,7 +29,7 @@ pub fn as_csv(rows: [Ruling], drawn: Drawn) -> Text {
 
 // A section has to go forward, at 3 to 12.5 m/s.
 pub fn is_section(from: Break, to: Break, drawn: Drawn) -> Bool {
-  positions = drawn_track(drawn).positions
+  positions = drawn.track().positions
   centimetres = positions[to.gate].units - positions[from.gate].units
   ticks = to.tick - from.tick
   ticks > 0 and 300 * ticks <= centimetres * 10_000 <= 1250 * ticks

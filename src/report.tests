@@ -1,7 +1,7 @@
 // Reads the printed report back as a coach would, and holds it against the dump and the start list.
 import ./bests { Bests }
+import ./breaks { Break }
 import ./drawn { Drawn, draw }
-import ./samples { track_of }
 import ./track { sprint_speeds }
 
 // `passed` has each gate and tick that's shown, and `remarks` the lines below the total.
@@ -11,6 +11,11 @@ pub data Printed {
   runs: List<PrintedRun> = [],
   absent: List<Text> = [],
   discards: List<(Int, Int)> = [],
+}
+
+// Returns each break's gate and tick, as a Printed has them.
+pub fn as_shown(given: [Break]) -> List<(Int, Int)> {
+  given.map(event => (Int(event.gate), Int(event.tick)))
 }
 
 fn number(word: Str) -> Int { word.to_int() else panic("a number should be here") }
@@ -91,7 +96,7 @@ pub fn check_report(text: Str, drawn: Drawn) -> Printed {
 
   // Each break is shown once. So no blank is filled with a made-up tick, or hides a real one.
   shown = printed.runs.flat_map(run => run.passed) + printed.discards
-  expect shown.sorted() == drawn.given.map(event => (Int(event.gate), Int(event.tick))).sorted()
+  expect shown.sorted() == as_shown(drawn.given).sorted()
   expect printed.discards.map(((_, tick)) => tick).is_sorted()
 
   named = printed.runs.map(run => run.name).filter(name => name != "(not on the start list)")
@@ -109,7 +114,7 @@ fn is_shared_out(rows: [Starter], named: [Text], absent: [Text]) -> Bool {
 
 fn check_session(seed: Int) -> Printed {
   drawn = draw(seed)
-  track = track_of(drawn.metres.join(","))
+  track = drawn.track()
   found = Session(drawn.given, drawn.starters, track, sprint_speeds)
   var bests = Bests.from_csv("")
   printed = check_report(render(found, bests.record(found.attempts, track), track, :exact), drawn)
@@ -118,7 +123,7 @@ fn check_session(seed: Int) -> Printed {
   for index, run in printed.runs {
     attempt = found.attempts[index]
     expect run.name == (attempt.athlete else "(not on the start list)")
-    expect run.passed == attempt.run.breaks.map(event => (Int(event.gate), Int(event.tick)))
+    expect run.passed == as_shown(attempt.run.breaks)
     if attempt.doubts.is_empty() {
       expect run.remarks.all(remark => remark.contains("personal best"))
     } else {
@@ -185,7 +190,7 @@ test "a thousand reports in hundredths add up, and differ only by their rounding
   var rounded_down = 0, old_bests = 0
   for seed in 0..1000 {
     drawn = draw(seed)
-    track = track_of(drawn.metres.join(","))
+    track = drawn.track()
     found = Session(drawn.given, drawn.starters, track, sprint_speeds)
     var bests = Bests.from_csv("")
     achieved = bests.record(found.attempts, track)

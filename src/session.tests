@@ -1,6 +1,6 @@
 import random
 import ./drawn { Drawn, draw }
-import ./drawn_rulings { draw_rulings, drawn_track, named_by, session_under }
+import ./drawn_rulings { draw_rulings, named_by, session_under }
 import ./ruling_file { Ruling }
 import ./samples { hit, in_time_order, sprint, thirty_metres, track_of, walk_back, without_gate }
 import ./track { sprint_speeds }
@@ -253,7 +253,7 @@ fn check_names(seed: Int) -> Bool {
   drawn = draw(seed, longest_gap: 15)
   var rng = random.new(seed)
   attempts = session_under(draw_rulings(edit rng, drawn), drawn).attempts
-  (found, track) = (attempts.map(attempt => attempt.run), drawn_track(drawn))
+  (found, track) = (attempts.map(attempt => attempt.run), drawn.track())
   ticks = found.map(run => run.departure(track))
   swapped = departures.model_swapped(found)
   groups = departures.model_groups(found, track)

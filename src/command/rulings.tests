@@ -8,7 +8,7 @@ import ../drawn_rulings { as_csv, draw_rulings, is_section, named_by, session_un
 import ../main {
   Scene, bests_header, check_saved_bests, cys_old_best, fall, first_best, late, refused,
 }
-import ../report
+import ../report { as_shown }
 import ../ruling_file { Ruling, Verdict }
 
 // A bystander crosses the start just before Ann, Bo slows to a jog after 10 m, and Cy runs cleanly.
@@ -288,10 +288,6 @@ fn wrong_lines(rows: [Ruling], drawn: Drawn) -> List<Int> {
   }
 
   wrong
-}
-
-fn as_shown(given: [Break]) -> List<(Int, Int)> {
-  given.map(event => (Int(event.gate), Int(event.tick)))
 }
 
 test "every ruling is obeyed, or the file is refused at a wrong line" (seed: Int) with scenarios {
