@@ -4,11 +4,47 @@ import ./breaks { Break, max_duration }
 import ./ruling_file { Ruling }
 import ./rulings { Rulings }
 import ./samples { in_time_order, track_of, without_gate }
-import ./session { Session }
+import ./session { Attempt, Session }
 import ./start_list { Starter }
 import ./track { Track, sprint_speeds }
 
-type World { track: Track, rng: Rng, all: List<Break> = [], runs: List<List<Break>> = [] }
+// What really happened. `runners` has the name of the athlete who made each of the runs, and
+// `confirmed` has those that the coach confirms.
+type World {
+  track: Track,
+  rng: Rng,
+  all: List<Break> = [],
+  starters: List<Starter> = [],
+  runs: List<List<Break>> = [],
+  runners: List<Text> = [],
+  confirmed: List<List<Break>> = [],
+}
+
+fn World.new(positions: Str, seed: Int) -> World {
+  World { track: track_of(positions), rng: random.new(seed) }
+}
+
+// Adds a row to the start list. The next sprint is this athlete's, unless another is entered first.
+fn World.enter_athlete(edit self, start: F64? = none) {
+  @starters.push(Starter { athlete: "{@starters.size}", start: start.map(ticks) })
+}
+
+fn World.credit(edit self, run: [Break]) {
+  runner = @starters.last() else panic("an athlete is entered before they run")
+  @runners.push(runner.athlete)
+  @runs.push(run)
+}
+
+// Returns what the program makes of these breaks.
+fn World.session(self, given: [Break]) -> Session {
+  rows = @confirmed.map(breaks => Ruling { line: 2, verdict: :confirm, breaks })
+  ruled = Rulings(rows, @track, sprint_speeds) catch _ { panic("these are true runs") }
+  Session(in_time_order(given), @starters, @track, sprint_speeds, ruled)
+}
+
+fn trusted_in(found: Session) -> List<Attempt> {
+  found.attempts.filter(attempt => attempt.doubts.is_empty())
+}
 
 fn World.between(edit self, low: F64, high: F64) -> F64 { low + (high - low) * @rng.float() }
 
@@ -46,7 +82,13 @@ fn World.add_sprint(edit self, start: F64, eases_at: F64 = F64.infinity()) {
     if @rng.chance(0.3) { _ = @pass(gate, now + (depth + 0.2) / speed, 0.07, speed) }
   }
 
-  @runs.push(run)
+  @credit(run)
+}
+
+// Half of these athletes ease off before the finish.
+fn World.add_easing_sprint(edit self, start: F64) {
+  eases_at = @between(0.0, 2.0 * @metres(@track.finish()))
+  @add_sprint(start, eases_at)
 }
 
 // Half of the walkers step aside before the start line.
@@ -62,23 +104,23 @@ fn World.add_walk_back(edit self, start: F64) {
 
 // Twelve athletes leave about `interval` seconds apart, and some walk back while others run.
 fn simulated(positions: Str, interval: F64, seed: Int) -> (World, Session) {
-  var world = World { track: track_of(positions), rng: random.new(seed) }
+  var world = World(positions, seed)
   for turn in 0..12 {
     start = F64(turn) * interval + world.between(0.0, interval / 5.0)
+    world.enter_athlete()
     world.add_sprint(start)
     rest = world.between(20.0, 40.0)
     if world.rng.chance(0.5) { world.add_walk_back(start + rest) }
   }
 
-  starters = List.filled_by(12, turn => Starter { athlete: "{turn}", start: none })
-  found = Session(in_time_order(world.all), starters, world.track, sprint_speeds)
+  found = world.session(world.all)
   (world, found)
 }
 
 // Checks that each run that's beyond doubt has only its own athlete's breaks, and counts those
 // runs.
 fn count_trusted(world: World, found: Session) -> Int {
-  trusted = found.attempts.filter(attempt => attempt.doubts.is_empty())
+  trusted = trusted_in(found)
   for attempt in trusted {
     truth = world.runs[attempt.athlete?.to_int() else panic("a trusted run has a name")]
     expect attempt.run.breaks.all(event => truth.has(event))
@@ -138,16 +180,15 @@ test "a bystander never changes a trusted time, if every gate saw the sprinter" 
   var rng = random.new(seed)
   for positions in ["0,10", "0,40", "30,40", "0,30,60", "20,30,40", "0,5,10,20,40"] {
     for spread in [0.3, 1.5, 15.0] {
-      var world = World { track: track_of(positions), rng: random.new(rng.below(1 << 32)) }
+      var world = World(positions, rng.below(1 << 32))
+      world.enter_athlete()
       world.add_sprint(20.0)
       truth = world.runs[0]
       if truth.size < world.track.positions.size { continue }
       passed = truth[rng.below(truth.size)]
       world.add_bystander(passed.gate, F64(passed.tick) / 10_000.0 + world.between(-spread, spread))
 
-      starter = Starter { athlete: "Ann", start: none }
-      found = Session(in_time_order(world.all), [starter], world.track, sprint_speeds)
-      for attempt in found.attempts.filter(attempt => attempt.doubts.is_empty()) {
+      for attempt in trusted_in(world.session(world.all)) {
         // A sprinter who passes right beside the bystander may be left with a blank there.
         expect attempt.run.breaks == truth or attempt.run.breaks == without_gate(truth, passed.gate)
         expect attempt.run.total() == truth[truth.size - 1].tick - truth[0].tick
@@ -156,39 +197,31 @@ test "a bystander never changes a trusted time, if every gate saw the sprinter" 
   }
 }
 
-// Checks that each run that's beyond doubt has its own athlete's name, and counts those runs. Rows
-// are named by number, and `runners` has the row that made each of the world's runs.
-fn count_well_named(
-  world: World,
-  starters: [Starter],
-  runners: [Int],
-  confirmed: [List<Break>] = [],
-) -> Int {
-  rows = confirmed.map(breaks => Ruling { line: 2, verdict: :confirm, breaks })
-  ruled = Rulings(rows, world.track, sprint_speeds) catch _ { panic("these are true runs") }
-  found = Session(in_time_order(world.all), starters, world.track, sprint_speeds, ruled)
-  trusted = found.attempts.filter(attempt => attempt.doubts.is_empty())
-  for attempt in trusted {
-    turn = world.runs.find_where(run => run.has(attempt.run.first())) else panic("someone ran it")
-    expect attempt.athlete == "{runners[turn]}"
-  }
+// Says of each trusted run whether it has its own athlete's name.
+fn World.judge_names(self) -> List<Bool> {
+  trusted_in(@session(@all)).map(attempt => {
+    turn = @runs.find_where(run => run.has(attempt.run.first())) else panic("someone ran it")
+    attempt.athlete == @runners[turn]
+  })
+}
 
-  trusted.size
+// Checks that every trusted run has its own athlete's name, and counts those runs.
+fn count_well_named(world: World) -> Int {
+  verdicts = world.judge_names()
+  expect verdicts.all(is_right => is_right)
+  verdicts.size
 }
 
 // Twelve athletes are listed with a start time that's up to 4 s out, and some may not run.
-fn count_named_by_time(positions: Str, interval: F64, absence: F64, seed: Int) -> Int {
-  var world = World { track: track_of(positions), rng: random.new(seed) }
-  var starters = List<Starter>(), runners = List<Int>()
+fn with_times(positions: Str, interval: F64, absence: F64, seed: Int) -> World {
+  var world = World(positions, seed)
   for row in 0..12 {
     start = 10.0 + F64(row) * interval
-    starters.push(Starter { athlete: "{row}", start: ticks(start + world.between(-4.0, 4.0)) })
-    if world.rng.chance(absence) { continue }
-    world.add_sprint(start)
-    runners.push(row)
+    world.enter_athlete(start + world.between(-4.0, 4.0))
+    if not world.rng.chance(absence) { world.add_sprint(start) }
   }
 
-  count_well_named(world, starters, runners)
+  world
 }
 
 const run_ups: List<Text> = ["0,10,20", "10,20,30", "30,40", "60,70", "100,110,120"]
@@ -196,7 +229,9 @@ const run_ups: List<Text> = ["0,10,20", "10,20,30", "30,40", "60,70", "100,110,1
 test "wherever the first gate stands, a start time names only its own athlete's run" (seed: Int) {
   for positions in run_ups {
     for interval in [10.0, 15.0, 30.0] {
-      for absence in [0.0, 0.2] { _ = count_named_by_time(positions, interval, absence, seed) }
+      for absence in [0.0, 0.2] {
+        _ = count_well_named(with_times(positions, interval, absence, seed))
+      }
     }
   }
 }
@@ -204,29 +239,28 @@ test "wherever the first gate stands, a start time names only its own athlete's 
 test "wherever the first gate stands, most runs that left on time are trusted" {
   positions = each(run_ups)
   (interval, absence) = each((10.0, 0.0), (45.0, 0.2))
-  trusted = List.filled_by(50, seed => count_named_by_time(positions, interval, absence, seed))
+  trusted =
+    List.filled_by(50, seed => count_well_named(with_times(positions, interval, absence, seed)))
   expect F64(trusted.sum()) >= 0.85 * 600.0 * (1.0 - absence)
+}
+
+// Eight athletes leave 30 s apart. Some have a start time, some ease off and some don't run.
+fn with_easing(positions: Str, share_timed: F64, seed: Int) -> World {
+  var world = World(positions, seed)
+  for row in 0..8 {
+    start = 10.0 + F64(row) * 30.0
+    is_timed = world.rng.chance(share_timed)
+    world.enter_athlete(if is_timed { start } else { none })
+    if not world.rng.chance(0.15) { world.add_easing_sprint(start) }
+  }
+
+  world
 }
 
 fn check_names_with_easing(seed: Int) {
   for positions in ["0,10,20,30", "0,30,60,80,100", "0,10,20,30,40,50,60", "30,40,50,60"] {
     for share_timed in [0.0, 0.3] {
-      var world = World { track: track_of(positions), rng: random.new(seed) }
-      var starters = List<Starter>(), runners = List<Int>()
-      for row in 0..8 {
-        start = 10.0 + F64(row) * 30.0
-        is_timed = world.rng.chance(share_timed)
-        starters.push(Starter {
-          athlete: "{row}",
-          start: if is_timed { ticks(start) } else { none },
-        })
-
-        if world.rng.chance(0.15) { continue }
-        world.add_sprint(start, world.between(0.0, 2.0 * world.metres(world.track.finish())))
-        runners.push(row)
-      }
-
-      _ = count_well_named(world, starters, runners)
+      _ = count_well_named(with_easing(positions, share_timed, seed))
     }
   }
 }
@@ -240,27 +274,26 @@ test "a trusted name is right if one part of a run lies between the gates of the
 }
 
 // One athlete has a start time but doesn't run, and an untimed neighbour goes at that time.
-fn count_named_with_stand_in(positions: Str, interval: F64, seed: Int) -> Int {
-  var world = World { track: track_of(positions), rng: random.new(seed) }
+fn with_stand_in(positions: Str, interval: F64, seed: Int) -> World {
+  var world = World(positions, seed)
   absent = world.rng.between(1, 4)
   stand_in = absent + if world.rng.chance(0.5) { 1 } else { -1 }
-  var starters = List<Starter>(), runners = List<Int>()
   for row in 0..6 {
     start = 10.0 + F64(if row == stand_in { absent } else { row }) * interval
     is_timed = row == absent or (row != stand_in and world.rng.chance(0.4))
-    starters.push(Starter { athlete: "{row}", start: if is_timed { ticks(start) } else { none } })
-    if row == absent { continue }
-    world.add_sprint(start, world.between(0.0, 2.0 * world.metres(world.track.finish())))
-    runners.push(row)
+    world.enter_athlete(if is_timed { start } else { none })
+    if row != absent { world.add_easing_sprint(start) }
   }
 
-  count_well_named(world, starters, runners)
+  world
 }
 
 test "a trusted name is right if someone takes an absent athlete's time, and others ease off" {
   positions = each("0,10,20,30,40,50", "0,30,60,80,100")
   interval = each(20.0, 30.0)
-  expect List.filled_by(500, seed => count_named_with_stand_in(positions, interval, seed)).sum()
+  expect List
+      .filled_by(500, seed => count_well_named(with_stand_in(positions, interval, seed)))
+      .sum()
     >= 200
 }
 
@@ -277,51 +310,61 @@ fn World.add_sprint_with_hands(edit self, start: F64) {
     }
   }
 
-  @runs.push(run)
+  @credit(run)
 }
 
-fn count_named_with_hands(positions: Str, seed: Int) -> Int {
-  var world = World { track: track_of(positions), rng: random.new(seed) }
-  var runners = List<Int>()
+// Four athletes leave a minute apart, with their hands leading, and some don't run.
+fn with_hands(positions: Str, seed: Int) -> World {
+  var world = World(positions, seed)
   for row in 0..4 {
-    if world.rng.chance(0.2) { continue }
-    world.add_sprint_with_hands(10.0 + 60.0 * F64(row))
-    runners.push(row)
+    world.enter_athlete()
+    if not world.rng.chance(0.2) { world.add_sprint_with_hands(10.0 + 60.0 * F64(row)) }
   }
 
-  starters = List.filled_by(4, row => Starter { athlete: "{row}", start: none })
-  count_well_named(world, starters, runners)
+  world
 }
 
 test "a trusted name is right if hands make runs of their own, and some athletes are absent" {
   positions = each("0,10,20,30", "0,20,40", "0,10,20,30,40,50")
-  expect List.filled_by(1000, seed => count_named_with_hands(positions, seed)).sum() >= 40
+  expect List.filled_by(1000, seed => count_well_named(with_hands(positions, seed))).sum() >= 40
 }
 
 // Four athletes leave 8 s apart, and some ease off. The coach confirms some of their true runs.
-fn count_named_after_confirms(positions: Str, seed: Int) -> Int {
-  var world = World { track: track_of(positions), rng: random.new(seed) }
+fn with_confirms(positions: Str, seed: Int) -> World {
+  var world = World(positions, seed)
   for row in 0..4 {
+    world.enter_athlete()
     world.add_sprint(10.0 + 8.0 * F64(row), world.between(0.0, 200.0))
   }
 
-  starters = List.filled_by(4, row => Starter { athlete: "{row}", start: none })
-  var confirmed = List<List<Break>>()
   for run in copy world.runs {
-    if world.rng.chance(0.5) { confirmed.push(run) }
+    if world.rng.chance(0.5) { world.confirmed.push(run) }
   }
 
-  count_well_named(world, starters, [0, 1, 2, 3], confirmed)
+  world
+}
+
+// Returns the seeds below 1,000 whose sessions trust a wrong name, and checks that the others trust
+// many names between them.
+fn misnamed_after_confirms(positions: Str) -> List<Int> {
+  var misnamed = List<Int>(), trusted = 0
+  for seed in 0..1000 {
+    verdicts = with_confirms(positions, seed).judge_names()
+    if verdicts.has(false) { misnamed.push(seed) } else { trusted += verdicts.size }
+  }
+
+  expect trusted >= 1000
+  misnamed
 }
 
 test "a trusted name is right after the coach confirms true runs, and many names are trusted" {
-  positions = each("0,60,80,100", "0,50,70,90", "0,30,60,80,100")
+  expect misnamed_after_confirms(each("0,50,70,90", "0,30,60,80,100")) == []
+}
 
-  // In this session, one athlete's breaks are shared out among two others' runs, which stay in
-  // order. README.md has that under "What can still fool it".
-  seeds =
-    List.filled_by(1000, seed => seed).filter(seed => seed != 270 or positions != "0,60,80,100")
-  expect seeds.sum(seed => count_named_after_confirms(positions, seed)) >= 1000
+// In that session, one athlete's breaks are shared out among two others' runs, which stay in order.
+// README.md has it under "What can still fool it", and should lose it if this list becomes empty.
+test "known limit: on one track, 1 session in 1,000 trusts a wrong name after true confirms" {
+  expect misnamed_after_confirms("0,60,80,100") == [270]
 }
 
 // Someone walks back through these gates, with a hand swinging ahead and another behind. They pass
@@ -360,9 +403,9 @@ const walked_tracks: List<Text> = ["0,10", "0,40", "30,40", "0,30,60", "0,10,20,
 
 test "whatever their pace, a walker's hands are discarded as hands" (seed: Int) {
   for positions in walked_tracks {
-    var world = World { track: track_of(positions), rng: random.new(seed) }
+    var world = World(positions, seed)
     swings = world.add_swinging_walk(List.filled_by(world.track.positions.size, i => i), 0, 200.0)
-    found = Session(world.recorded(), [], world.track, sprint_speeds)
+    found = world.session(world.recorded())
     hands = found.discards.filter(discard => discard.reason is :hand)
     expect hands.map(discard => discard.event) == in_time_order(swings)
   }
@@ -372,7 +415,8 @@ test "a walker who meets a sprinter at a gate never changes a trusted time" (see
   var rng = random.new(seed)
   for positions in walked_tracks {
     for _ in 0..10 {
-      var world = World { track: track_of(positions), rng: random.new(rng.below(1 << 32)) }
+      var world = World(positions, rng.below(1 << 32))
+      world.enter_athlete()
       world.add_sprint(200.0)
       truth = world.runs[0]
       if truth.size < world.track.positions.size { continue }
@@ -388,9 +432,7 @@ test "a walker who meets a sprinter at a gate never changes a trusted time" (see
         F64(met.tick) / 10_000.0 + world.between(-0.6, 0.3),
       )
 
-      starter = Starter { athlete: "Ann", start: none }
-      found = Session(world.recorded(), [starter], world.track, sprint_speeds)
-      for attempt in found.attempts.filter(attempt => attempt.doubts.is_empty()) {
+      for attempt in trusted_in(world.session(world.recorded())) {
         // A start that overlaps the walker is recorded as one break, which looks like a slow start.
         for event in attempt.run.breaks {
           tick = truth[event.gate].tick
