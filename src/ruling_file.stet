@@ -1,8 +1,9 @@
-// Reads the coach's file of rulings, and finds each break that it names in the dump.
+// Reads the coach's file of rulings, and finds each break that it names in the dump. sheet.stet
+// says how that differs from reading the start list.
 import csv
 import unicode
 import ./breaks { Break }
-import ./sheet { Invalid, next_filled }
+import ./sheet { Header, Invalid, next_filled }
 import ./timeline { Timeline }
 import ./track { Hundredths, Track }
 
@@ -14,8 +15,6 @@ pub data Ruling { line: Size, verdict: Verdict, breaks: List<Break> }
 // `width` is the number of headings, and the other fields are positions among them.
 type Columns { width: Size, ruling: Size, breaks: Size }
 
-fn as_keyword(cell: Str) -> Text { unicode.trim(cell).lower_ascii() }
-
 // This is wider than what `parse_place` accepts, so that a break is noticed in the middle of a
 // remark.
 fn mentions_break(cell: Str) -> Bool {
@@ -24,31 +23,33 @@ fn mentions_break(cell: Str) -> Bool {
   }
 }
 
-fn find_column(name: Str, headings: [Text], line: Size) -> Size {
-  column = headings.find_where(heading => heading == name)
-    else fail Invalid { line, problem: "no column is headed {name}" }
-  if headings.count(heading => heading == name) > 1 {
-    fail Invalid { line, problem: "more than one column is headed {name}" }
+fn read_header(edit rows: csv.Reader) -> Columns {
+  header = Header.read(edit rows, heading => unicode.trim(heading))
+  if header.headings.any(
+    heading => heading.cut('\n') is (_, some(below)) and mentions_break(below)
+  ) {
+    fail Invalid { line: header.line, problem: "a quote joins the header to a ruling below it" }
   }
 
-  column
+  Columns {
+    width: header.width(),
+    ruling: header.column("ruling"),
+    breaks: header.column("breaks"),
+  }
 }
 
-fn read_header(edit rows: csv.Reader) -> Columns {
-  if not next_filled(edit rows) {
-    fail Invalid { line: 1, problem: "no column is headed ruling" }
+// A break in any column but `breaks` would be left out of its ruling. Past the last heading, an @
+// is enough to be taken for one. Under a heading it isn't, since that may be a remark.
+fn Columns.check_no_stray_break(self, row: [Text], line: Size) {
+  problem = if any column in @width..row.size { row[column].has('@') } {
+    "breaks must be separated by spaces, and not commas"
+  } else if any column, cell in row { column != @breaks and mentions_break(cell) } {
+    "a break belongs under `breaks`, with spaces and not commas between breaks"
+  } else {
+    return
   }
 
-  if rows.row.any(heading => heading.cut('\n') is (_, some(below)) and mentions_break(below)) {
-    fail Invalid { line: rows.line, problem: "a quote joins the header to a ruling below it" }
-  }
-
-  headings = rows.row.map(heading => as_keyword(heading))
-  Columns {
-    width: headings.size,
-    ruling: find_column("ruling", headings, rows.line),
-    breaks: find_column("breaks", headings, rows.line),
-  }
+  fail Invalid { line, problem }
 }
 
 // Reads a distance and a tick, such as 10@118000.
@@ -75,19 +76,11 @@ fn Columns.read(self, row: [Text], line: Size, recorded: Timeline, track: Track)
     every event in result.breaks { recorded.has(event) }
   }
 
-  verdict = Verdict.from_name(as_keyword(row.get(@ruling) else ""))
+  verdict = Verdict.from_name(unicode.trim(row.get(@ruling) else "").lower_ascii())
     else fail Invalid { line, problem: "a ruling must be drop, confirm or void" }
   words = unicode.words(row.get(@breaks) else "")
   if words.is_empty() { fail Invalid { line, problem: "the ruling has no breaks" } }
-  if any column in @width..row.size { row[column].has('@') } {
-    fail Invalid { line, problem: "breaks must be separated by spaces, and not commas" }
-  }
-
-  if any column, cell in row { column != @breaks and mentions_break(cell) } {
-    problem = "a break belongs under `breaks`, with spaces and not commas between breaks"
-    fail Invalid { line, problem }
-  }
-
+  @check_no_stray_break(row, line)
   Ruling { line, verdict, breaks: words.map(word => find_break(word, line, recorded, track)) }
 }
 

@@ -1,8 +1,9 @@
-// The start list, which says who ran, in what order, and perhaps when.
+// The start list, which says who ran, in what order, and perhaps when. sheet.stet says how
+// reading it differs from reading the rulings.
 import csv
 import unicode
 import ./breaks { Tick, ticks_per_second }
-import ./sheet { Invalid, next_filled }
+import ./sheet { Header, Invalid, next_filled }
 
 pub data Starter { athlete: Text, start: Tick? }
 
@@ -24,19 +25,18 @@ fn looks_like_time(cell: Str) -> Bool {
     and after.get(0) is some('0'..='9')
 }
 
-// `headings` are as typed, and the other fields are positions among them.
-type Columns { headings: List<Text>, athlete: Size, start: Size? }
+// `athlete` and `start` are positions in the header.
+type Columns { header: Header, athlete: Size, start: Size? }
 
 fn read_header(edit rows: csv.Reader) -> Columns {
-  problem = "no column is headed athlete"
-  if not next_filled(edit rows) { fail Invalid { line: 1, problem } }
-  names = rows.row.map(heading => heading.trim().lower_ascii())
-  if has_repeat(rows.row) or has_repeat(names) {
-    fail csv.ParseError { line: rows.line, kind: :duplicate_column }
+  header = Header.read(edit rows, heading => heading.trim())
+
+  // Two headings that are the same spaces are a repeat too, though their names are empty.
+  if has_repeat(header.headings) or has_repeat(header.names) {
+    fail csv.ParseError { line: header.line, kind: :duplicate_column }
   }
 
-  athlete = names.find("athlete") else fail Invalid { line: rows.line, problem }
-  Columns { headings: rows.row, athlete, start: names.find("start") }
+  Columns { header, athlete: header.column("athlete"), start: header.optional_column("start") }
 }
 
 // Any number of headings may be empty.
@@ -56,8 +56,35 @@ fn Columns.find_misplaced_start(self, row: [Text]) -> Size? {
 }
 
 fn Columns.label(self, column: Size) -> Text {
-  heading = @headings[column].trim()
+  heading = @header.headings[column].trim()
   if heading.is_blank() { "column {column + 1}" } else { "the column \"{heading}\"" }
+}
+
+// Refuses a row whose cells aren't under the right headings.
+fn Columns.check_layout(self, row: [Text], line: Size) {
+  if row.size != @header.width() { fail csv.ParseError { line, kind: :wrong_cell_count } }
+  if @find_misplaced_start(row) is some(column) {
+    problem = "{@label(column)} has a time, but start times belong under `start`"
+    fail Invalid { line, problem }
+  }
+}
+
+fn Columns.read_athlete(self, row: [Text], line: Size) -> Text {
+  athlete = unicode.trim(row[@athlete])
+  if athlete.is_empty() { fail Invalid { line, problem: "the athlete has no name" } }
+  athlete
+}
+
+fn Columns.read_start(self, row: [Text], line: Size) -> Tick? {
+  cell = row[try @start]
+  if cell.is_blank() { return none }
+  start = parse_start(cell) else fail Invalid { line, problem: "a start must be like 12:05" }
+  start
+}
+
+fn Columns.read(self, row: [Text], line: Size) -> Starter {
+  @check_layout(row, line)
+  Starter { athlete: @read_athlete(row, line), start: @read_start(row, line) }
 }
 
 pub fn parse(text: Str) -> List<Starter> {
@@ -67,28 +94,16 @@ pub fn parse(text: Str) -> List<Starter> {
 
   var starters = List<Starter>(), latest = -1
   while next_filled(edit rows) {
-    (row, line) = (rows.row[..], rows.line)
-    if row.size != columns.headings.size { fail csv.ParseError { line, kind: :wrong_cell_count } }
-    if columns.find_misplaced_start(row) is some(column) {
-      label = columns.label(column)
-      fail Invalid { line, problem: "{label} has a time, but start times belong under `start`" }
-    }
-
-    athlete = unicode.trim(row[columns.athlete])
-    if athlete.is_empty() { fail Invalid { line, problem: "the athlete has no name" } }
-    var start: Tick? = none
-    if columns.start is some(column) and not row[column].is_blank() {
-      tick = parse_start(row[column])
-        else fail Invalid { line, problem: "a start must be like 12:05" }
-      if tick <= latest {
-        fail Invalid { line, problem: "a start must be after those above it" }
+    starter = columns.read(rows.row, rows.line)
+    if starter.start is some(start) {
+      if start <= latest {
+        fail Invalid { line: rows.line, problem: "a start must be after those above it" }
       }
 
-      latest = tick
-      start = tick
+      latest = start
     }
 
-    starters.push(Starter { athlete, start })
+    starters.push(starter)
   }
 
   starters
