@@ -135,9 +135,9 @@ pub fn Bests.record(edit self, attempts: [Attempt], track: Track) -> List<Achiev
   achievements
 }
 
-pub type Invalid = wrong_header | repeated(line: Int)
+pub type BadFile = wrong_header | repeated(line: Int)
 
-pub Invalid is Shown {
+pub BadFile is Shown {
   fn text(self) -> Text {
     match self {
       :wrong_header => "its header must be athlete,from_m,to_m,seconds"
@@ -152,12 +152,12 @@ pub fn Bests.from_csv(text: Str) -> Bests {
   var bests = Bests {}
   if text.is_empty() { return bests }
   var rows = csv.named_reader(text, ',')
-  if rows.names != csv.column_names<Best>() { fail Invalid.wrong_header }
+  if rows.names != csv.column_names<Best>() { fail BadFile.wrong_header }
   var as_spaced = Set<(Text, Metres, Metres)>()
   while rows.next() {
     best = rows.decode<Best>(csv.RecordOptions { unescape_formulas: true })
     if not as_spaced.add((unicode.name_key(best.athlete), best.from, best.to)) {
-      fail Invalid.repeated(rows.line)
+      fail BadFile.repeated(rows.line)
     }
 
     _ = bests.offer(best)

@@ -44,8 +44,8 @@ test "what's saved reads back the same" (offers: List<Best>) {
 }
 
 test "a file that saving would damage is refused" {
-  expect Bests.from_csv("athlete,from_m,to_m,seconds,note\n") fails Invalid.wrong_header
-  expect Bests.from_csv("{header}Dane,0,30,4.2\ndane,0,30,4.1\n") fails Invalid.repeated(3)
+  expect Bests.from_csv("athlete,from_m,to_m,seconds,note\n") fails BadFile.wrong_header
+  expect Bests.from_csv("{header}Dane,0,30,4.2\ndane,0,30,4.1\n") fails BadFile.repeated(3)
   time = each("0", "-1", "4.12345", "")
   expect Bests.from_csv("{header}Dane,0,30,{time}\n") fails csv.RecordError { line: 2, .. }
 }
@@ -57,7 +57,7 @@ test "of split rows, the upper of the quickest stands where the first was" {
   expect bests.to_csv() == "{header}ann  LEE,0.00,30.00,4.2000\nBo,0.00,30.00,3.9000\n"
 
   // A row that was beaten still can't be repeated.
-  expect Bests.from_csv("{header}{rows}ANN LEE ,0,30,4.4\n") fails Invalid.repeated(6)
+  expect Bests.from_csv("{header}{rows}ANN LEE ,0,30,4.4\n") fails BadFile.repeated(6)
 }
 
 // Names with the same `spelling` differ only in case, or in the space around them.
@@ -112,7 +112,7 @@ test "a file and a session give the bests of a plain model" (rows: List<Mark>, r
   for row in rows {
     if saved.any(above => above.name.spelling == row.name.spelling and above.over == row.over) {
       line = file_of(saved).count("\n") + 1
-      expect refusal_of(file_of(saved + [row])) == "{Invalid.repeated(line)}"
+      expect refusal_of(file_of(saved + [row])) == "{BadFile.repeated(line)}"
     } else {
       saved.push(row)
       _ = note(edit standing, row)

@@ -13,7 +13,7 @@ pub fn session_under(rows: [Ruling], drawn: Drawn) -> Session {
   Session(drawn.given, drawn.starters, track, sprint_speeds, ruled)
 }
 
-pub fn named_by(verdict: Verdict, rows: [Ruling]) -> List<Break> {
+pub fn breaks_ruled(verdict: Verdict, rows: [Ruling]) -> List<Break> {
   rows.filter(row => row.verdict == verdict).flat_map(row => row.breaks)
 }
 

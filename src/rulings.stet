@@ -37,15 +37,15 @@ pub fn Rulings.new(rows: [Ruling], track: Track, speeds: Speeds) -> Rulings {
   rulings
 }
 
-pub spec fn is_named(event: Break, verdict: Verdict, rows: [Ruling]) -> Bool {
+pub spec fn is_ruled(event: Break, verdict: Verdict, rows: [Ruling]) -> Bool {
   any row in rows { row.verdict == verdict and row.breaks.has(event) }
 }
 
 // No row is lost, and no ruling is made up.
 pub spec fn Rulings.are_just(self, rows: [Ruling]) -> Bool {
-  (every event: Break { @dropped.has(event) == is_named(event, :drop, rows) })
-    and (every event: Break { @voided.has(event) == is_named(event, :void, rows) })
-    and (every event: Break { @confirmed.has(event) == is_named(event, :confirm, rows) })
+  (every event: Break { @dropped.has(event) == is_ruled(event, :drop, rows) })
+    and (every event: Break { @voided.has(event) == is_ruled(event, :void, rows) })
+    and (every event: Break { @confirmed.has(event) == is_ruled(event, :confirm, rows) })
     and every row in rows {
       if row.verdict is :confirm { @has_run(row.breaks) }
     }
@@ -69,7 +69,7 @@ fn Rulings.add(edit self, row: Ruling, track: Track, speeds: Speeds) {
   claim every event, run in old @confirmed { @confirmed.get(event) == run }
   claim if succeeds and row.verdict is :confirm { @has_run(row.breaks) }
 
-  if row.verdict is not :void { @check_unnamed(row, track) }
+  if row.verdict is not :void { @check_not_dropped_or_confirmed(row, track) }
   match row.verdict {
     :drop => @dropped.extend(row.breaks)
     :void => for event in row.breaks { @voided[event] = row.line }
@@ -93,7 +93,7 @@ fn Rulings.confirm(edit self, run: Run) {
   }
 }
 
-fn Rulings.check_unnamed(self, row: Ruling, track: Track) {
+fn Rulings.check_not_dropped_or_confirmed(self, row: Ruling, track: Track) {
   claim if succeeds {
     every event in row.breaks { not @dropped.has(event) and not @confirmed.has(event) }
   }

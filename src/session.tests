@@ -1,6 +1,6 @@
 import random
 import ./drawn { Drawn, draw }
-import ./drawn_rulings { draw_rulings, named_by, session_under }
+import ./drawn_rulings { draw_rulings, breaks_ruled, session_under }
 import ./ruling_file { Ruling }
 import ./samples { hit, in_time_order, sprint, thirty_metres, track_of, walk_back, without_gate }
 import ./track { sprint_speeds }
@@ -168,7 +168,7 @@ test "a void by any of a run's breaks adds one last doubt, and changes nothing e
 }
 
 fn check_drops(rows: [Ruling], drawn: Drawn) {
-  dropped = named_by(:drop, rows)
+  dropped = breaks_ruled(:drop, rows)
   var found = session_under(rows, drawn)
   expect found.discards.filter(discard => discard.reason is :dropped).map(discard => discard.event)
     == drawn.given.filter(event => dropped.has(event))
@@ -188,7 +188,7 @@ fn check_confirms(rows: [Ruling], drawn: Drawn) {
   }
 
   // Unless a confirmed break may be the body to some hand, the rest is as if it had been dropped.
-  held = named_by(:confirm, rows)
+  held = breaks_ruled(:confirm, rows)
   rest = drawn.given.filter(event => not held.has(event))
   if held.any(body => rest.any(event => could_be_its_hand(event, body))) { return }
   without = session_under(rows.filter(row => row.verdict is not :confirm) + [drop(held)], drawn)
@@ -211,7 +211,7 @@ fn unnamed(attempts: [Attempt]) -> List<(Run, List<Doubt>)> {
 fn check_voids(rows: [Ruling], drawn: Drawn) {
   var expected = session_under(rows.filter(row => row.verdict is not :void), drawn)
   for edit attempt in expected.attempts {
-    if named_by(:void, rows).any(event => attempt.run.breaks.has(event)) {
+    if breaks_ruled(:void, rows).any(event => attempt.run.breaks.has(event)) {
       attempt.doubts.push(:voided)
     }
   }

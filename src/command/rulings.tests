@@ -4,7 +4,7 @@ import random
 import server/scenarios { CommandResult, read_file, write_file }
 import ../breaks { Break }
 import ../drawn { Drawn, draw }
-import ../drawn_rulings { as_csv, draw_rulings, is_section, named_by, session_under }
+import ../drawn_rulings { as_csv, draw_rulings, is_section, breaks_ruled, session_under }
 import ../main {
   Scene, bests_header, check_saved_bests, cys_old_best, fall, first_best, late, refused,
 }
@@ -316,14 +316,14 @@ test "every ruling is obeyed, or the file is refused at a wrong line" (seed: Int
     expect ran.exit_code == 0 and ran.stderr == ""
     printed = report.check_report(ran.stdout, drawn)
     check_saved_bests(printed)
-    expect as_shown(named_by(:drop, rows)).all(place => printed.discards.has(place))
-    expect ran.stdout.count("dropped by the coach\n") == named_by(:drop, rows).size
+    expect as_shown(breaks_ruled(:drop, rows)).all(place => printed.discards.has(place))
+    expect ran.stdout.count("dropped by the coach\n") == breaks_ruled(:drop, rows).size
     confirmed = printed.runs.filter(shown => shown.remarks.first() == "confirmed by the coach")
     expect Set.of(confirmed.map(shown => shown.passed))
       == Set.of(rows.filter(row => row.verdict is :confirm).map(row => as_shown(row.breaks)))
     for shown in printed.runs {
       expect (shown.remarks.last() == "doubtful: voided by the coach")
-        == as_shown(named_by(:void, rows)).any(place => shown.passed.has(place))
+        == as_shown(breaks_ruled(:void, rows)).any(place => shown.passed.has(place))
     }
   })
 }
