@@ -2,9 +2,14 @@
 import graph { UnionFind }
 import ./breaks { Break, Gate, Tick, max_gates, ticks_per_second }
 import ./hands { longest_swing }
-import ./naming { Departure }
 import ./runs { Run }
+import ./search
 import ./track { Track }
+
+// `tick` is when a run passed the first gate. Runs that may be one athlete's are a group, and
+// `first_in_group` is the position of the one that began first. A run is swapped if it and another
+// are listed out of order for the first gate that they share.
+pub data Departure { tick: Int, first_in_group: Size? = none, is_swapped: Bool = false }
 
 // The limits are written out, and not taken from the code that they check.
 pub spec fn may_be_one(run: Run, other: Run, track: Track) -> Bool {
@@ -37,14 +42,14 @@ pub fn of_runs(found: [Run], track: Track) -> List<Departure> {
   claim every i, later in found {
     every j in 0..i {
       (if later.led(found[j]) { result[i].is_swapped and result[j].is_swapped })
-        and if may_be_one(later, found[j], track) { result[i].group is not none }
+        and if may_be_one(later, found[j], track) { result[i].first_in_group is not none }
     }
   }
 
-  (groups, is_swapped) = (find_groups(found, track), find_swapped(found))
+  (firsts, is_swapped) = (find_groups(found, track), find_swapped(found))
   List.filled_by(found.size, index => Departure {
     tick: found[index].departure(track),
-    group: groups[index],
+    first_in_group: firsts[index],
     is_swapped: is_swapped[index],
   })
 }
@@ -79,8 +84,47 @@ fn between(passings: [Passing], earliest: Int, latest: Int) -> [Passing] {
     if earliest <= passing.tick <= latest { result.has(passing) }
   }
 
-  later = passings[passings.partition_point(passing => passing.tick < earliest)..]
-  later[..later.partition_point(passing => passing.tick <= latest)]
+  search.between(passings, earliest, latest, passing => passing.tick)
+}
+
+// The runs' passings, arranged for the two searches below. `by_gates` has when each run began,
+// under the gates that it passed, and `at_gate` has every passing of each gate.
+type Index { by_gates: Map<List<Gate>, List<Passing>>, at_gate: List<List<Passing>> }
+
+spec fn Index.is_ordered(self) -> Bool {
+  @at_gate.size == max_gates
+    and (every passings in @at_gate { is_in_time_order(passings) })
+    and every _, others in @by_gates { is_in_time_order(others) }
+}
+
+spec fn Index.has_beginnings(self, found: [Run]) -> Bool {
+  every j, run in found {
+    @by_gates.get(run.gates()) is some(others)
+      and others.has(Passing { run: j, tick: run.first().tick })
+  }
+}
+
+spec fn Index.has_passings(self, found: [Run]) -> Bool {
+  every j, run in found {
+    every own in run.breaks { @at_gate[own.gate].has(Passing { run: j, tick: own.tick }) }
+  }
+}
+
+fn Index.new(found: [Run]) -> Index {
+  claim result.is_ordered()
+  claim result.has_beginnings(found)
+  claim result.has_passings(found)
+
+  beginnings = passings_of(found, run => run.first())
+  prove every j, run in found { beginnings.has(Passing { run: j, tick: run.first().tick }) }
+  by_gates = beginnings.group_by(began => found[began.run].gates())
+  prove every j, run in found {
+    by_gates.get(run.gates()) is some(others)
+      and others.has(Passing { run: j, tick: run.first().tick })
+  }
+
+  at_gate = List.filled_by(max_gates, gate => passings_of(found, run => run.at(gate)))
+  Index { by_gates, at_gate }
 }
 
 // Groups the runs that may be one athlete's, directly or through others. Returns the first to begin
@@ -93,40 +137,51 @@ fn find_groups(found: [Run], track: Track) -> List<Size?> {
     }
   }
 
-  beginnings = passings_of(found, run => run.first())
-  by_gates = beginnings.group_by(began => found[began.run].gates())
-  at_gate = List.filled_by(max_gates, gate => passings_of(found, run => run.at(gate)))
-  prove every j, run in found {
-    by_gates.get(run.gates()) is some(others)
-      and others.has(Passing { run: j, tick: run.first().tick })
+  link(found, Index(found), track).first_in_each_group(found)
+}
+
+// `groups` has the runs' positions, and `is_linked` says of each whether it's joined to another.
+type Links { groups: UnionFind, is_linked: List<Bool> }
+
+fn link(found: [Run], index: Index, track: Track) -> Links {
+  proved require index.is_ordered() and index.has_beginnings(found) and index.has_passings(found)
+  claim result.is_linked.size == found.size
+  claim every i, run in found {
+    every j in 0..i {
+      if may_be_one(run, found[j], track) { result.is_linked[i] }
+    }
   }
 
-  prove every j, run in found {
-    every own in run.breaks { at_gate[own.gate].has(Passing { run: j, tick: own.tick }) }
-  }
+  var groups = UnionFind.new(), is_linked = List<Bool>()
+  for i, run in found {
+    invariant is_linked.size == i
 
-  var linked = UnionFind.new(), is_linked = List<Bool>()
-  for index, run in found {
-    invariant is_linked.size == index
-
-    others = other_parts(run, by_gates, track) + alongside(index, run, at_gate)
-    prove every j in 0..index {
+    others = other_parts(run, index.by_gates, track) + alongside(i, run, index.at_gate)
+    prove every j in 0..i {
       if could_be_parts(run, found[j], track) { not others.is_empty() }
     }
 
-    prove every j in 0..index {
+    prove every j in 0..i {
       if pass_together(run, found[j]) { not others.is_empty() }
     }
 
-    for other in others { _ = linked.union(index, other) }
+    for other in others { _ = groups.union(i, other) }
     is_linked.push(not others.is_empty())
   }
 
-  labels = linked.labels(found.size)
-  members = beginnings.group_by(began => labels[began.run])
-  List.filled_by(found.size, index => {
-    if is_linked[index] { members[labels[index]][0].run } else { none }
-  })
+  Links { groups, is_linked }
+}
+
+// Of two that began on the same tick, the one that's listed first counts as first.
+fn Links.first_in_each_group(self, found: [Run]) -> List<Size?> {
+  labels = @groups.labels(found.size)
+  var firsts = Map<Size, Size>()
+  for i, run in found {
+    edit first = firsts.get_or_insert(labels[i], i)
+    if run.first().tick < found[first].first().tick { first = i }
+  }
+
+  List.filled_by(found.size, run => if @is_linked[run] { firsts[labels[run]] } else { none })
 }
 
 // An athlete who slows sharply is sorted into two runs, which have no gate in common. Those begin
@@ -157,19 +212,19 @@ fn other_parts(run: Run, by_gates: Map<List<Gate>, List<Passing>>, track: Track)
 }
 
 // A swinging hand can make a run of its own, beside the body's.
-fn alongside(index: Size, run: Run, at_gate: [List<Passing>]) -> List<Size> {
+fn alongside(position: Size, run: Run, at_gate: [List<Passing>]) -> List<Size> {
   proved require at_gate.size == max_gates
     and every passings in at_gate { is_in_time_order(passings) }
   claim every own in run.breaks {
     every other in at_gate[own.gate] {
-      if other.run != index and (other.tick - own.tick).abs() <= 2500 { not result.is_empty() }
+      if other.run != position and (other.tick - own.tick).abs() <= 2500 { not result.is_empty() }
     }
   }
 
   var others = List<Size>()
   for own in run.breaks {
     for other in between(at_gate[own.gate], own.tick - longest_swing, own.tick + longest_swing) {
-      if other.run != index { others.push(other.run) }
+      if other.run != position { others.push(other.run) }
     }
   }
 

@@ -64,7 +64,7 @@ test "in any order and however crowded, runs are grouped and swapped as in a pla
     (groups, swapped) = (model_groups(found, track), model_swapped(found))
     for index, departure in of_runs(found, track) {
       expect departure.is_swapped == swapped.has(index)
-      expect departure.group.map(first => Int(first))
+      expect departure.first_in_group.map(first => Int(first))
         == groups.first_where(group => group.has(index))?.first()
     }
   }

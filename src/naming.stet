@@ -6,15 +6,11 @@
 // No gate sees a flying sprinter leave the start line, so that may have been up to `run_up` ticks
 // before they passed the first gate.
 import ./breaks { ticks_per_second }
+import ./departures { Departure }
 import ./start_list { Starter }
 
 // A start time is noted by hand, so a run can leave this long before or after it.
 const leeway = 5 * ticks_per_second
-
-// `tick` is when a run passed the first gate. Runs that may be one athlete's have the same `group`,
-// which is the position of the one that began first. A run is swapped if it and another are listed
-// out of order for the first gate that they share.
-pub data Departure { tick: Int, group: Size? = none, is_swapped: Bool = false }
 
 // Each of `starter` and `run` is a position in its list.
 pub data Pairing { starter: Size, run: Size, is_sure: Bool }
@@ -38,7 +34,7 @@ pub spec fn has_no_times(starters: [Starter]) -> Bool {
 }
 
 fn numbers_agree(starters: [Starter], departures: [Departure]) -> Bool {
-  starters.size == departures.size and departures.all(departure => departure.group is none)
+  starters.size == departures.size and departures.all(departure => departure.first_in_group is none)
 }
 
 // The first name goes to the first run, and so on until either list ends. A name is sure just if
@@ -119,9 +115,9 @@ pub fn pair(starters: [Starter], departures: [Departure], run_up: Int) -> List<P
 // Says of each run that isn't pinned whether it stands for an athlete. A group stands for one,
 // whose turn is that of its first run, unless a pin has already named them.
 fn once_per_athlete(departures: [Departure], pins: [Pairing]) -> List<Bool> {
-  named = Set.of(pins.filter_map(pin => departures[pin.run].group))
+  named = Set.of(pins.filter_map(pin => departures[pin.run].first_in_group))
   List.filled_by(departures.size, run => {
-    departures[run].group is not some(first) or (first == run and not named.has(first))
+    departures[run].first_in_group is not some(first) or (first == run and not named.has(first))
   })
 }
 

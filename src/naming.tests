@@ -6,7 +6,7 @@ fn separate(ticks: [Int]) -> List<Departure> { ticks.map(tick => Departure { tic
 fn names(rows: Str, seconds: [Int], parts: [Int] = [], swapped: [Int] = []) -> Text {
   departures = seconds.map(second => Departure {
     tick: second * 10_000,
-    group: if parts.has(second) { seconds.find(parts[0]) } else { none },
+    first_in_group: if parts.has(second) { seconds.find(parts[0]) } else { none },
     is_swapped: swapped.has(second),
   })
 

@@ -1,5 +1,6 @@
 // Finds the breaks at one gate in a span of time.
 import ./breaks { Break, Gate, max_gates }
+import ./search
 
 pub type Timeline { by_gate: List<List<Break>> }
 
@@ -35,9 +36,7 @@ pub fn Timeline.between(self, gate: Gate, earliest: Int, latest: Int) -> [Break]
     }
   }
 
-  start = @by_gate[gate].partition_point(found => found.tick < earliest)
-  later = @by_gate[gate][start..]
-  later[..later.partition_point(found => found.tick <= latest)]
+  search.between(@by_gate[gate], earliest, latest, found => found.tick)
 }
 
 test "a span includes both its ends, and no other gate" {
