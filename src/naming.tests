@@ -96,8 +96,8 @@ test "when one athlete doesn't run, no sure name is wrong" (turns: List<(Gap, Bo
   }
 }
 
-fn is_near(starter: Starter, departure: Int, run_up: Int) -> Bool {
-  starter.start is some(start) and start - 50_000 <= departure <= start + run_up + 50_000
+fn is_near(starter: Starter, departure: Int, run_up_ticks: Int) -> Bool {
+  starter.start is some(start) and start - 50_000 <= departure <= start + run_up_ticks + 50_000
 }
 
 // Returns each row and run that are sure of each other, as README.md words it under "When a name is
@@ -106,7 +106,7 @@ fn is_near(starter: Starter, departure: Int, run_up: Int) -> Bool {
 pub fn model_sure_names(
   starters: [Starter],
   departures: [Int],
-  run_up: Int,
+  run_up_ticks: Int,
   swapped: [Int] = [],
   groups: [List<Int>] = [],
 ) -> List<(Int, Int)> {
@@ -114,9 +114,9 @@ pub fn model_sure_names(
   var pins: List<(Int, Int)> = [(-1, -1)]
   for row, starter in starters {
     for run, departure in departures {
-      is_pin = is_near(starter, departure, run_up)
-        and departures.count(other => is_near(starter, other, run_up)) == 1
-        and starters.count(other => is_near(other, departure, run_up)) == 1
+      is_pin = is_near(starter, departure, run_up_ticks)
+        and departures.count(other => is_near(starter, other, run_up_ticks)) == 1
+        and starters.count(other => is_near(other, departure, run_up_ticks)) == 1
       if is_pin { pins.push((row, run)) }
     }
   }
@@ -140,7 +140,7 @@ pub fn model_sure_names(
     } else if rows.size == run_count {
       stretch = List.filled_by(run_count, turn => (above.0 + 1 + turn, above.1 + 1 + turn))
       times_agree = stretch.all(((row, run)) => {
-        starters[row].start is none or is_near(starters[row], departures[run], run_up)
+        starters[row].start is none or is_near(starters[row], departures[run], run_up_ticks)
       })
 
       has_part = stretch.any(((_, run)) => groups.any(group => group.has(run)))
@@ -154,7 +154,7 @@ pub fn model_sure_names(
 }
 
 test "on every short list, the sure names are those of a plain model" {
-  run_up = each(0, 40_000)
+  run_up_ticks = each(0, 40_000)
 
   // At each of these moments there may be a run, and a row with or without a time.
   moments = [0, 40_000, 90_000, 140_001, 170_000, 400_000]
@@ -168,8 +168,8 @@ test "on every short list, the sure names are those of a plain model" {
       }
     }
 
-    sure = pair(starters, separate(departures), run_up).filter(pairing => pairing.is_sure)
+    sure = pair(starters, separate(departures), run_up_ticks).filter(pairing => pairing.is_sure)
     expect sure.map(pairing => (Int(pairing.starter), Int(pairing.run)))
-      == model_sure_names(starters, departures, run_up)
+      == model_sure_names(starters, departures, run_up_ticks)
   }
 }
