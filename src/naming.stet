@@ -16,12 +16,17 @@ const leeway = 5 * ticks_per_second
 pub data Pairing { starter: Size, run: Size, is_sure: Bool }
 
 // The starters and the runs both rise, so none is used twice.
-spec fn are_in_order(pairings: [Pairing], starter_count: Int, run_count: Int) -> Bool {
+pub spec fn are_rising(pairings: [Pairing]) -> Bool {
   every i, later in pairings {
-    later.starter < starter_count and later.run < run_count and every j in 0..i {
+    every j in 0..i {
       pairings[j].starter < later.starter and pairings[j].run < later.run
     }
   }
+}
+
+spec fn are_in_order(pairings: [Pairing], starter_count: Int, run_count: Int) -> Bool {
+  are_rising(pairings)
+    and every pairing in pairings { pairing.starter < starter_count and pairing.run < run_count }
 }
 
 // The 5 s are written out here, and not taken from `leeway`, so that a slip there is noticed.

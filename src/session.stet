@@ -7,9 +7,20 @@ import ./rivals
 import ./ruling_file { Ruling }
 import ./rulings { Rulings }
 import ./runs { Run }
-import ./sorting { Discard, Sorting }
+import ./sorting { Discard }
 import ./start_list { Starter }
 import ./track { Speeds, Track }
+
+// Getting up to speed costs a sprinter about a second, and never two.
+const most_start_cost_seconds = 2.0
+
+// A first break is slow if it's over this many times as long as the second.
+const slow_break_ratio = 2
+
+// Someone who is slow through the first beam can't hide that within 30 m. Over such a section, they
+// reach no more than this share of the next one's speed.
+const longest_telling_centimetres = 3000
+const even_pace_ratio = 0.95
 
 pub table Doubt | description: Str {
   missed_start  | "the start gate missed it"
@@ -124,7 +135,7 @@ pub fn Session.new(
         )[index]
         and not rulings.voids(attempt.run)
         and attempt.row is some(row)
-        and pairings_in(sorting.sort(given, track, speeds, rulings), starters, track)
+        and pair_names(starters, sorting.sort(given, track, speeds, rulings).runs, track)
           .has(Pairing { starter: row, run: index, is_sure: true }))
   }
 
@@ -213,7 +224,7 @@ pub fn Session.new(
 
   sorted = sorting.sort(given, track, speeds, rulings)
   is_contested = rivals.contested(sorted, track, speeds, rulings)
-  pairings = pairing_of_each(sorted, starters, track)
+  pairings = index_by_run(pair_names(starters, sorted.runs, track), sorted.runs.size)
   attempts = List.filled_by(sorted.runs.size, index => {
     (run, pairing) = (sorted.runs[index], pairings[index])
     is_name_sure = pairing?.is_sure == true
@@ -239,41 +250,42 @@ spec fn is_well_timed(run: Run, track: Track, is_confirmed: Bool) -> Bool {
     and (is_confirmed or run.last().duration < 800)
 }
 
-fn pairings_in(sorted: Sorting, starters: [Starter], track: Track) -> List<Pairing> {
+// Matches the start list with the runs, which have to be in running order.
+fn pair_names(starters: [Starter], found: [Run], track: Track) -> List<Pairing> {
   claim if naming.has_no_times(starters) {
-    every i, later in sorted.runs {
+    every i, later in found {
       every j in 0..i {
         every pairing in result {
           if pairing.is_sure {
-            not departures.may_be_one(later, sorted.runs[j], track)
-              and if later.led(sorted.runs[j]) { pairing.run != i and pairing.run != j }
+            not departures.may_be_one(later, found[j], track)
+              and if later.led(found[j]) { pairing.run != i and pairing.run != j }
           }
         }
       }
     }
   }
 
-  naming.pair(starters, departures.of_runs(sorted.runs, track), track.longest_run_up())
+  naming.pair(starters, departures.of_runs(found, track), track.longest_run_up())
 }
 
-// Returns an item for each run.
-fn pairing_of_each(sorted: Sorting, starters: [Starter], track: Track) -> List<Pairing?> {
-  claim result.size == sorted.runs.size
+// Puts each pairing at its run's position, and leaves none for a run that has no name.
+fn index_by_run(pairings: [Pairing], run_count: Size) -> List<Pairing?> {
+  proved require naming.are_rising(pairings)
+  proved require every pairing in pairings { pairing.run < run_count }
+  claim result.size == run_count
   claim every run, found in result {
-    if found is some(pairing) {
-      pairing.run == run and pairings_in(sorted, starters, track).has(pairing)
-    }
+    if found is some(pairing) { pairing.run == run and pairings.has(pairing) }
   }
 
-  claim every pairing in pairings_in(sorted, starters, track) { result[pairing.run] == pairing }
+  claim every pairing in pairings { result[pairing.run] == pairing }
   claim every i, found in result {
     every j in 0..i {
       if result[j] is some(above) and found is some(below) { above.starter < below.starter }
     }
   }
 
-  var by_run = List.filled<Pairing?>(sorted.runs.size, none)
-  for pairing in pairings_in(sorted, starters, track) { by_run[pairing.run] = pairing }
+  var by_run = List.filled<Pairing?>(run_count, none)
+  for pairing in pairings { by_run[pairing.run] = pairing }
   by_run
 }
 
@@ -332,13 +344,9 @@ fn doubts_about(
 fn has_odd_start(run: Run, track: Track) -> Bool {
   [first, second, third, ..] = run.breaks else return false
   speed_ratio = track.speed(first, second) / track.speed(second, third)
-
-  // Getting up to speed costs a sprinter about a second, and never two.
   seconds_lost = (1.0 - speed_ratio) * F64(second.tick - first.tick) / F64(ticks_per_second)
-
-  // Someone who is slow through the first beam can't hide that within 30 m.
-  is_too_quick = first.duration > 2 * second.duration
-    and track.centimetres(first.gate, second.gate) <= 3000
-    and speed_ratio > 0.95
-  seconds_lost > 2.0 or is_too_quick
+  is_too_quick = first.duration > slow_break_ratio * second.duration
+    and track.centimetres(first.gate, second.gate) <= longest_telling_centimetres
+    and speed_ratio > even_pace_ratio
+  seconds_lost > most_start_cost_seconds or is_too_quick
 }
