@@ -1,4 +1,6 @@
 // A whole training session: each run with its athlete, and any reason to doubt it.
+part session_claims
+
 import ./breaks { Break, max_duration, ticks_per_second }
 import ./departures
 import ./motion { Motion }
@@ -46,29 +48,6 @@ pub data Attempt {
 // `absent` has the starters for whom no run was found.
 pub data Session { attempts: List<Attempt>, absent: List<Starter>, discards: List<Discard> }
 
-pub spec fn Session.obeys(self, row: Ruling) -> Bool {
-  match row.verdict {
-    :drop => every event in row.breaks { @drops(event) }
-    :confirm => @confirms(row.breaks)
-    :void => every event in row.breaks { @voids(event) }
-  }
-}
-
-spec fn Session.drops(self, event: Break) -> Bool {
-  (every attempt in @attempts { not attempt.run.breaks.has(event) })
-    and any discard in @discards { discard.event == event and discard.reason is :dropped }
-}
-
-spec fn Session.confirms(self, given: [Break]) -> Bool {
-  any attempt in @attempts { attempt.run.breaks == given and attempt.is_confirmed }
-}
-
-spec fn Session.voids(self, event: Break) -> Bool {
-  any attempt in @attempts {
-    attempt.run.breaks.has(event) and attempt.doubts.has(:voided)
-  }
-}
-
 // Works out a session in which every ruling is obeyed, or else fails.
 pub fn Session.under(
   rows: [Ruling],
@@ -108,119 +87,42 @@ pub fn Session.new(
   proved require every event in given { event.gate <= track.finish() }
   proved require every event, _ in rulings.confirmed { given.has(event) }
 
-  // Naming and doubting change no run and no discard.
-  claim result.attempts.map(attempt => attempt.run)
-    == sorting.sort(given, track, speeds, rulings).runs
-  claim result.discards == sorting.sort(given, track, speeds, rulings).discards
+  spec as_sorted = sorting.sort(given, track, speeds, rulings)
 
-  // A run is doubted if its start, its finish or two gates were missed, or if a break is too long.
-  // A confirmed run's last break may be of any length.
-  claim every attempt in result.attempts {
-    if attempt.doubts.is_empty() {
-      is_well_timed(attempt.run, track, rulings.confirms(attempt.run))
-    }
-  }
+  // Runs: naming and doubting change no run and no discard.
+  claim result.attempts.map(attempt => attempt.run) == as_sorted.runs
+  claim result.discards == as_sorted.discards
 
-  // So is one that's contested, starts oddly, is voided or has no sure name, and no other run is.
-  // A confirmed run may start oddly.
-  claim every index, attempt in result.attempts {
-    attempt.doubts.is_empty()
-      == (is_well_timed(attempt.run, track, rulings.confirms(attempt.run))
-        and (rulings.confirms(attempt.run) or not has_odd_start(attempt.run, track))
-        and not rivals.contested(
-          sorting.sort(given, track, speeds, rulings),
-          track,
-          speeds,
-          rulings,
-        )[index]
-        and not rulings.voids(attempt.run)
-        and attempt.row is some(row)
-        and pair_names(starters, sorting.sort(given, track, speeds, rulings).runs, track)
-          .has(Pairing { starter: row, run: index, is_sure: true }))
-  }
-
-  // A dropped break is in no run, and a confirmed run has exactly its breaks.
+  // Rulings: drops and confirms are obeyed, and no other run is marked as confirmed or voided.
   claim every event in given {
     if rulings.dropped.has(event) { result.drops(event) }
   }
 
   claim every _, run in rulings.confirmed { result.confirms(run.breaks) }
+  claim every attempt in result.attempts { attempt.is_marked_as_ruled(rulings) }
 
-  // Just the coach's own runs are marked as confirmed, and just those with a voided break as
-  // voided.
-  claim every attempt in result.attempts {
-    attempt.is_confirmed == (rulings.confirmed.get(attempt.run.first()) == attempt.run)
-  }
-
-  claim every attempt in result.attempts {
-    attempt.doubts.has(:voided) == any event in attempt.run.breaks { rulings.voided.has(event) }
-  }
-
-  // A break that's said to fit no run makes no run with any break of a trusted one, unless the
-  // coach confirmed that.
-  claim every attempt in result.attempts {
-    every discard in result.discards {
-      if attempt.doubts.is_empty()
-          and not rulings.confirms(attempt.run)
-          and discard.reason is :stray {
-        not rivals.makes_another_run(attempt.run, discard.event, Motion.sprint(track, speeds))
-      }
-    }
-  }
-
-  // However names are matched, a trusted run's first break is within 5 s of its time, allowing for
-  // a run-up at 3 m/s. If the list has no times, it has a row for each run, and this is the run's
-  // own.
-  claim every index, attempt in result.attempts {
-    if attempt.doubts.is_empty() {
-      attempt.row is some(row)
-        and naming.is_on_time(
-          starters[row],
-          attempt.run.first().tick,
-          track.positions[0].units * 100 / 3,
-        )
-        and if naming.has_no_times(starters) {
-          row == index and starters.size == result.attempts.size
-        }
-    }
-  }
-
-  // Without times, neither of two runs is trusted if the one that's listed later was ahead.
-  claim if naming.has_no_times(starters) {
-    every i, later in result.attempts {
-      every j in 0..i {
-        if later.run.led(result.attempts[j].run) {
-          later.doubts.has(:unsure_name) and result.attempts[j].doubts.has(:unsure_name)
-        }
-      }
-    }
-  }
-
-  // Nor is any run, if two may be one athlete's.
-  claim if naming.has_no_times(starters) {
-    every i, later in result.attempts {
-      every j in 0..i {
-        if departures.may_be_one(later.run, result.attempts[j].run, track) {
-          every attempt in result.attempts { attempt.doubts.has(:unsure_name) }
-        }
-      }
-    }
-  }
-
-  // A run's name is the one in its row of the start list.
-  claim every attempt in result.attempts {
-    attempt.athlete == attempt.row.map(row => starters[row].athlete)
-  }
-
-  // Names keep the list's order, so a row names one run at most.
-  claim every i, later in result.attempts {
-    every j in 0..i {
-      if result.attempts[j].row is some(above) and later.row is some(below) { above < below }
-    }
-  }
-
-  // Just those rows that name no run are listed as having none, once each and in order.
+  // Names: each row names one run or is listed as having none, once and in order.
+  claim result.takes_names_in_order(starters)
   claim result.absent == without_a_run(starters, result.attempts)
+
+  // Guesses: a trusted name fits its start time, or else the count.
+  claim result.trusts_only_fitting_names(starters, track)
+  claim if naming.has_no_times(starters) { result.doubts_swapped_names() }
+  claim if naming.has_no_times(starters) { result.doubts_all_names_if_two_may_be_one(track) }
+
+  // Doubts: a run is trusted in just this case.
+  claim every index, attempt in result.attempts {
+    attempt.doubts.is_empty()
+      == (is_well_timed(attempt.run, track, rulings.confirms(attempt.run))
+        and (rulings.confirms(attempt.run) or not has_odd_start(attempt.run, track))
+        and not rivals.contested(as_sorted, track, speeds, rulings)[index]
+        and not rulings.voids(attempt.run)
+        and attempt.row is some(row)
+        and pair_names(starters, as_sorted.runs, track)
+          .has(Pairing { starter: row, run: index, is_sure: true }))
+  }
+
+  claim result.doubts_runs_that_fit_a_stray(rulings, Motion.sprint(track, speeds))
 
   sorted = sorting.sort(given, track, speeds, rulings)
   is_contested = rivals.contested(sorted, track, speeds, rulings)
@@ -238,16 +140,6 @@ pub fn Session.new(
   })
 
   Session { attempts, absent: find_absent(starters, attempts), discards: sorted.discards }
-}
-
-// The limits are written out, and not taken from the code that they check.
-spec fn is_well_timed(run: Run, track: Track, is_confirmed: Bool) -> Bool {
-  gate_count = track.positions.size
-  run.first().gate == 0
-    and run.last().gate == gate_count - 1
-    and run.breaks.size >= gate_count - 1
-    and run.first().duration < 4095
-    and (is_confirmed or run.last().duration < 800)
 }
 
 // Matches the start list with the runs, which have to be in running order.
@@ -287,12 +179,6 @@ fn index_by_run(pairings: [Pairing], run_count: Size) -> List<Pairing?> {
   var by_run = List.filled<Pairing?>(run_count, none)
   for pairing in pairings { by_run[pairing.run] = pairing }
   by_run
-}
-
-spec fn without_a_run(starters: [Starter], attempts: [Attempt]) -> [Starter] {
-  range_list(0, starters.size)
-    .filter(row => not attempts.any(attempt => attempt.row is some(named) and named == row))
-    .map(row => starters[row])
 }
 
 fn find_absent(starters: [Starter], attempts: [Attempt]) -> List<Starter> {
