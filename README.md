@@ -1,18 +1,32 @@
 # Sprint Gate Memory Reader
 
-Reads a dump of a school's light gates, and sorts its beam breaks into runs, despite swinging arms,
-missed gates and athletes walking back. It prints each athlete's section times and every discarded
-break, and can keep personal bests. The older C reader, in legacy/, reads each dump too, and the two
-have to agree.
+This command gives a school's coach the times of a sprint session. Light gates along the track
+record each *break* of their beams, and a *dump* is a copy of their memory. The command sorts a
+dump's breaks into runs, despite swinging arms, missed gates and athletes walking back. It prints
+each athlete's section times and every break that it discarded, and it can keep personal bests.
 
-## Try it
-Building needs a C compiler. Keep the folder main.foreign beside the program.
+If it isn't sure of a run, it says why, and that run sets no best. It replaces an older C reader,
+which is in legacy/. That one still reads each dump too, and the two have to agree.
+
+## Timing a session
+You need a dump, the distance of each gate from the start line, and a start list of who ran in what
+order. This is the demo's list, in which two athletes also have a rough start time:
+
+    athlete,start
+    Keisha Campbell,0:12
+    Dane Brown,
+    Tamara Reid,1:12
+
+Run these commands from the project's folder. The first builds the program, and needs a C compiler.
+The second makes a dump in place of the gates, and is needed only once. The third prints the report.
 
     stet build
     tmp/main pack demo/events.csv --out tmp/demo.dump
     tmp/main runs tmp/demo.dump --gates 0,10,20,30 --start-list demo/start-list.csv
 
-That prints demo/report.txt. In this part of it, the gate at 20 m missed Dane:
+The whole report is in demo/report.txt. It lists the runs in the order that they passed the first
+gate. A *tick* is 0.1 ms on the gates' clock. The gate at 20 m missed Dane, so it's left blank, and
+his next section spans it:
 
     Run 2 at 0:42: Dane Brown
        gate    tick  seconds   m/s
@@ -22,27 +36,34 @@ That prints demo/report.txt. In this part of it, the gate at 20 m missed Dane:
        30 m  460655   2.2253  8.99  from 10 m
       total           4.0138
 
+Look over the names, and settle any doubts that you can. Then run the command again with
+`--bests FILE` to save the personal bests. If you move the program, keep the folder main.foreign
+beside it.
+
 ## Commands
-- `runs DUMP --gates METRES --start-list FILE` prints the report.
-  - `--gates` has each gate's distance from the start line, first to last. Give a flying 10 m as
-    `30,40` and not `0,10`, so that a bystander at its first gate isn't taken for a standing start.
-  - The start list is a CSV with an `athlete` column, and a row for each run, in running order. An
-    optional `start` column has when the athlete left the start line, to within 5 s. It's the time
-    since the gates were switched on, such as `12:05`. Without times, one run too many or too few
-    puts every name in doubt. A row whose cells are all blank is skipped, and takes no turn.
+`runs DUMP --gates METRES --start-list FILE` prints the report.
+- `--gates` has each gate's distance from the start line, first to last. Give a flying 10 m as
+  `30,40` and not `0,10`, so that a bystander at its first gate isn't taken for a standing start.
+- `--start-list` names a CSV with an `athlete` column, and a row for each run, in running order. A
+  row whose cells are all blank is skipped, and takes no turn.
+  - An optional `start` column has when the athlete left the start line, to within 5 s. It's the
+    time since the gates were switched on, such as `12:05`. Without times, one run too many or too
+    few puts every name in doubt.
   - A list with no `start` column is refused if any cell outside `athlete` begins with digits, a
     colon and a digit, as `0:40`, `0:00:40` and `0:40.5` do. If it has a `start` column, even an
     empty one, its other columns are ignored, so you can keep 800 m times there.
-  - `--rulings FILE` has what you saw for yourself. See "Settling a doubt" below.
-  - `--bests FILE` updates a CSV of personal bests, or makes one. Look over the names without it
-    first, since a list in the wrong order can't be noticed. `Ann Lee` and `ann  LEE` are one
-    athlete, and `AnnLee` is another.
-  - `--hundredths` shows sections and totals with two decimals. See "Times in hundredths" below.
-  - `--min-speed` and `--max-speed` bound each section's speed, and are 3 and 12.5 m/s unless given.
-    If the gates are far apart and many runs "could be matched another way", raise the minimum or
-    leave longer between athletes.
-- `events DUMP` prints the raw breaks as CSV, in ticks of 0.1 ms.
-- `pack EVENTS --out DUMP` makes a new dump from such a CSV, with the old C writer.
+- `--rulings FILE` has what you saw for yourself, as "Settling a doubt" explains.
+- `--bests FILE` updates a CSV of personal bests, or makes one. Each athlete has a best for each
+  pair of first and last distances. Look over the names without it first, since a list in the wrong
+  order can't be noticed. `Ann Lee` and `ann  LEE` are one athlete, and `AnnLee` is another.
+- `--hundredths` shows sections and totals with two decimals, as "Times in hundredths" explains.
+- `--min-speed` and `--max-speed` bound each section's speed, and are 3 and 12.5 m/s unless given.
+  If the gates are far apart and many runs "could be matched another way", leave longer between
+  athletes. You can also raise the minimum, but keep it below your slowest athlete's speed, or their
+  run may be timed from a bystander.
+
+`events DUMP` prints a dump's raw breaks as CSV, and `pack EVENTS --out DUMP` makes a new dump from
+such a CSV, with the old C writer. It never overwrites a file.
 
 An option that takes a value may be given only once, so put all of a session's rulings in one file.
 
@@ -51,7 +72,11 @@ file that can't be read or written, and 3 if the two readers disagree. Doubtful 
 
 ## Times in hundredths
 With `--hundredths`, a total is rounded up as at a meet, even over part of the track. So 4.1000 is
-4.10, and 4.1001 is 4.11. Keisha's 4.2054 in the demo becomes:
+4.10, and 4.1001 is 4.11.
+
+    tmp/main runs tmp/demo.dump --gates 0,10,20,30 --start-list demo/start-list.csv --hundredths
+
+Keisha ran 4.2054 s in the demo, which is now shown like this:
 
     Run 1 at 0:12: Keisha Campbell
        gate    tick  seconds   m/s
@@ -69,7 +94,12 @@ may be a `personal best, down from 4.11`, and only an exact tie `equals their pe
 come from the exact times, and ticks and the discards' `lasted` column aren't rounded.
 
 ## Settling a doubt
-A bystander crossed the start line just before Ann left, and the report can't tell who was who:
+In this session, a bystander crossed the start line just before Ann left:
+
+    tmp/main pack demo/bystander/events.csv --out tmp/bystander.dump
+    tmp/main runs tmp/bystander.dump --gates 0,10,20,30 --start-list demo/bystander/start-list.csv
+
+The report can't tell who was who:
 
     Run 1 at 0:09: Ann
        gate    tick  seconds   m/s
@@ -80,12 +110,17 @@ A bystander crossed the start line just before Ann left, and the report can't te
       total           4.9000
       doubtful: its breaks could be matched another way
 
-You saw it, so write this in rulings.csv, and run the command again with `--rulings rulings.csv`:
+You saw what happened, so you write a *ruling* on it. This one is in demo/bystander/rulings.csv:
 
     ruling,breaks,why
     drop,0@92000,a bystander
 
-Her own start, which had been discarded, is now used. With `--bests`, the run counts:
+Then you run the command again with that file, and this time keep the bests:
+
+    tmp/main runs tmp/bystander.dump --gates 0,10,20,30 --start-list demo/bystander/start-list.csv \
+      --rulings demo/bystander/rulings.csv --bests tmp/bests.csv
+
+Her own start, which had been discarded, is now used, and the run counts:
 
     Run 1 at 0:10: Ann
        gate    tick  seconds   m/s
@@ -129,11 +164,17 @@ cases.
 when it left. If a run is listed before another that was ahead of it at the first gate they share,
 each one's name is a guess unless it's pinned. No other name changes. Say that Bo leaves 8 s after
 Ann and eases to a jog, so his start is discarded and his run is listed first. Confirming her run
-doesn't settle that. Confirm his whole run too, with its start, and each gets their own name:
+doesn't settle that. Confirm his whole run too, with its start, as demo/jog/rulings.csv does:
 
     ruling,breaks
     confirm,0@100000 60@177000 80@199000 100@221000
     confirm,0@180000 60@260000 80@316000 100@374000
+
+Each of them then gets their own name:
+
+    tmp/main pack demo/jog/events.csv --out tmp/jog.dump
+    tmp/main runs tmp/jog.dump --gates 0,60,80,100 --start-list demo/jog/start-list.csv \
+      --rulings demo/jog/rulings.csv
 
 If the first gate never saw him, give her a start time. That settles her name if it pins it.
 
@@ -142,9 +183,9 @@ on the whole list if it has no times. That's so, even for confirmed runs, if the
 - share no gate, and began within a second of each other for each metre of track, as after a fall.
   Confirm the whole run, or drop one part.
 - begin to break the same gate at most 0.25 s apart, as when a hand swings ahead of the body. Drop
-  the hand's breaks, which are the briefer ones at those gates, as in `drop,10@119750 20@134750`.
-  They may be in either run, and confirming a run doesn't settle it. If two athletes really were
-  that close, the other names need start times.
+  the hand's breaks, which are the briefer ones at those gates. They may be in either run, and
+  confirming a run doesn't settle it. If two athletes really were that close, the other names need
+  start times.
 
 The numbers then still have to agree, so take anyone who didn't run off the list.
 
@@ -153,10 +194,11 @@ lack a run, since that athlete could have gone in their place. For this, runs th
 athlete's count as one. A start time for that neighbour can settle it.
 
 ## What's proved
-These rules are proved of the code that works out runs, names, doubts and bests. The way there and
-back is only tested: reading the files, handing on what was read and found, laying out the report
-and saving the bests. The proofs don't rule out a crash, and don't say that a run or its name is
-what really happened on the track.
+A rule that's proved holds for every input, and one that's tested has held for those that were
+tried. The rules below are proved of the code that works out runs, names, doubts and bests. Reading
+the files, handing on what was read and found, laying out the report and saving the bests are only
+tested. The proofs don't rule out a crash, and don't say that a run or its name is what really
+happened on the track.
 
 Breaks and times:
 - No beam break belongs to two runs. Each is in a run or is discarded, and never both.

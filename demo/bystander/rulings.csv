@@ -1,0 +1,2 @@
+ruling,breaks,why
+drop,0@92000,a bystander

@@ -1,0 +1,2 @@
+athlete
+Ann

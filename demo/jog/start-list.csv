@@ -1,0 +1,3 @@
+athlete
+Ann
+Bo
