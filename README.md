@@ -253,36 +253,27 @@ The old reader finds the same gates, ticks and durations. It's proved that the c
 times and saves no bests until a dump has passed that check.
 
 ## What's only tested
-Unpacking a dump, the C code, and reading and saving the CSV files, even with a power cut or two
-commands at once.
+**The program's judgement** is tested on simulated sessions, and has never seen a real dump. That
+covers what's a hand, a walker or a plausible section, which breaks make a run, which starts are
+odd, and whether a run's breaks could be matched another way. Which names are guesses on a list with
+times is compared with a plain model, on thousands of crowded sessions.
 
-The printed report is read back for over a thousand drawn sessions (src/report.tests). Its sections
-have to add up, its blanks have to be empty, its doubts have to be shown, and each break and each
-row has to appear once. Other drawn sessions go through the whole command, and the bests that it
-saves are compared with its report. Extra spaces in names and blank rows in the start list have to
-change no time, doubt or best. Reading and updating the bests is also compared with a plain model
-(src/bests.tests).
+**The files** are only tested too. That covers unpacking a dump, the C code, reading the CSV files,
+and saving the bests, even with a power cut or two commands at once.
 
-A thousand drawn reports in hundredths are compared with the exact ones, line by line. Sections have
-to add up, no total or old best may be quicker, no time may be a hundredth out, and nothing else may
-differ. Others go through the whole command with rulings, and have to save the same bests.
+**The printed report** is read back for over a thousand random sessions, both exact and in
+hundredths. Its times have to add up, its doubts have to be shown, and each break and each row has
+to appear once. Other sessions go through the whole command, and the saved bests have to agree with
+the report.
 
-Rulings are drawn for over a thousand sessions (src/session.tests), and others go through the whole
-command. Their order has to change nothing, a drop has to give what a dump without those breaks
-would, and a void has to change no other run. A confirmed run has to leave the others as dropping it
-would, apart from names and possible hands. A file with no rulings has to change nothing. In files
-with stray commas and ditto marks, each break has to be in a ruling, or else the file is refused.
-
-The names in thousands of crowded sessions, with and without start times, are held against a model
-that compares every two runs (src/session.tests and src/departures.tests).
-
-The judgement is only tested too: what's a hand, a walker or a plausible section, which breaks make
-a run, which starts are odd, whether a run's breaks could be matched another way, and which names
-are guesses on a list with times. It's tested on simulated sessions (src/simulation.tests), and has
-never seen a real dump.
+**That nothing else changes** is tested on random sessions too. A drop has to give what a dump
+without those breaks would, and a void has to leave the other runs alone. Extra spaces, blank rows,
+the order of the rulings and `--hundredths` have to change no run, doubt or best.
 
 ## What can still fool it
-These are known to give a wrong time or name with no doubt, and so a wrong best:
+Each of these is known to give a wrong time or name with no doubt, and so a wrong best.
+
+A time can be wrong in these cases:
 - A ruling names the wrong break. A confirmed run is taken at your word if its speeds are in range.
 - A gate misses a runner's body, and sees their hand or someone else at a plausible time. That can
   be seconds away if the gates are far apart. A gate at 10 m narrows it at the start.
@@ -290,14 +281,44 @@ These are known to give a wrong time or name with no doubt, and so a wrong best:
   time is up to 0.4 s slow.
 - The first gate is given as less than 5 m, and a bystander breaks it within 0.25 s of a sprinter
   who is through in 60 ms. That looks just like a standing start with a swinging hand.
-- Bystanders, or people who jog back at over 3 m/s, make a false run, and another run is lost or
-  never happens. The count is then right, but the names between them shift. This is mostly a risk
-  with two or three gates. Start times stop the shift, unless flying sprints are close together.
+- `--min-speed` is raised above a runner's speed. Their own start no longer fits, so the run can be
+  timed from a bystander who crossed after it.
+- A sprinter is in the first beam for over 150 ms, and that break is given to someone who was
+  walking back. The run can then be timed from a bystander.
+
+A name can be wrong in these:
+- Bystanders, or people who walk or jog back, make a false run, and another run is lost or never
+  happens. The count is then right, but the names between them shift. This is mostly a risk with two
+  or three gates. Start times stop the shift, unless flying sprints are close together.
 - Several athletes are on a long track at once, and some ease off. One's breaks may be shared out
   among doubtful runs while another's make two, which shifts a confirmed run's name in the same way.
 - One athlete makes two runs that share a gate, but are over 0.25 s apart at each one that they
   share. They count as two, and so can make up for an absent athlete.
 - A run that missed the first gate is listed in the wrong place, but is in order at the first gate
   that it shares with its neighbour, because one had overtaken the other by then.
-- A break outside `breaks` that's written with spaces, as in `0 @ 120000`, is taken for a remark,
-  and so is left out of its ruling.
+- A pin is a guess, and is wrong. The names on its other side are still trusted if their numbers
+  agree.
+- The start times are all one turn out, as when a stopwatch is started late. Each then pins its name
+  to a neighbour's run.
+
+What you type can be misread in these:
+- A start time is under another heading than `start`, and is written `0.40`, follows a no-break
+  space, or stands beside an empty `start`. It's then ignored, and the list isn't refused.
+- A name has a curly apostrophe where the saved one is straight, or has an invisible character. That
+  makes a second athlete, with bests of their own.
+- A break outside `breaks` is written with spaces, as in `0 @ 120000`. It's taken for a remark, and
+  so is left out of its ruling.
+
+## Other limits
+- If you read a dump again with `--bests`, each best that it set is shown as a tie.
+- A full memory usually takes under a second. One of flickering beams on 15 gates takes tens of
+  seconds.
+
+## Changing the program
+NOTES.md has the rules that must always hold, and the finer ones that aren't given here. Start
+reading at src/main.stet, which handles the files, and then at `Session.new` in src/session.stet,
+which sorts, names and doubts the runs.
+
+Each module's tests are beside it. Tests of the whole command are in src/command/, by subject, and
+src/main.tests shows how to write one. The scripts in test/ run the built program. A change has to
+pass `stet prove --thorough` and `stet test --thorough --scripts`.
