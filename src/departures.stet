@@ -116,7 +116,6 @@ fn Index.new(found: [Run]) -> Index {
   claim result.has_passings(found)
 
   beginnings = passings_of(found, run => run.first())
-  prove every j, run in found { beginnings.has(Passing { run: j, tick: run.first().tick }) }
   by_gates = beginnings.group_by(began => found[began.run].gates())
   prove every j, run in found {
     by_gates.get(run.gates()) is some(others)

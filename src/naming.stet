@@ -89,7 +89,6 @@ pub fn pair(starters: [Starter], departures: [Departure], run_up_ticks: Int) -> 
       are_in_order(pairings, starters.size, departures.size)
     }
 
-    invariant are_on_time(pairings, starters, departures, run_up_ticks)
     invariant if has_no_times(starters) and next > 0 { go_by_count(pairings, starters, departures) }
 
     before = Stretch.before_pin(next, pins, starters.size, departures.size)

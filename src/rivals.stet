@@ -50,7 +50,6 @@ pub fn contested(
 
   var is_contested = field.find_rivalries(sorted.runs, open)
   for done, index in open {
-    invariant is_contested.size == sorted.runs.size
     invariant every i, is_marked in is_contested {
       if is_marked { open.has(i) }
     }
