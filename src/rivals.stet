@@ -228,11 +228,17 @@ fn Field.may_have_anothers_break(self, run: Run) -> Bool {
 // break at the next gate.
 fn Field.fits_a_walk(self, own: Break) -> Bool {
   motion.is_walkers_length(own) and any gate in 0..@walking.track.positions.size {
-    @walking.within_reach(@bodies, own, gate).any(other => match @owners.get(other) {
-      some(:walk(walk)) => @walking.could_use(@walks[walk], own)
-      some(:stray) => (gate - own.gate).abs() == 1 and @walking.could_use([other], own)
-      some(:run(_) | :hand) | none => false
-    })
+    @walking.within_reach(@bodies, own, gate).any(other => @could_walk_with(own, other))
+  }
+}
+
+fn Field.could_walk_with(self, own: Break, other: Break) -> Bool {
+  // No walk has a briefer break, and testing for that is quicker than finding its owner.
+  if not motion.is_walkers_length(other) { return false }
+  match @owners.get(other) {
+    some(:walk(walk)) => @walking.could_use(@walks[walk], own)
+    some(:stray) => (other.gate - own.gate).abs() == 1 and @walking.could_use([other], own)
+    some(:run(_) | :hand) | none => false
   }
 }
 
